@@ -1,0 +1,2 @@
+# colorpicker
+Keeps a color picker's hue ring, shade area, sliders and text fields in agreement.
