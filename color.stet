@@ -1,0 +1,116 @@
+// Colors as red, green and blue, and as hue, saturation and value.
+
+// A full turn of hue, or all of a saturation or a value. It's the least number that 360, 100 and
+// 255 all divide, so each whole degree, percent and byte has an exact level.
+pub const full = 30_600
+
+// The hue between a primary color and the next secondary one, such as red and yellow.
+pub const sixth = full / 6
+
+const levels_per_byte = full / 255
+
+pub type Level = Int where 0 <= it <= full
+
+pub data Rgb { red: u8, green: u8, blue: u8 }
+
+// This says more than an Rgb can, since a gray still has a hue here, and black has a saturation
+// too. Hues of 0 and `full` are both red, and are the two ends of a hue slider.
+pub data Hsv { hue: Level, saturation: Level, value: Level }
+
+pub fn Rgb.is_gray(self) -> Bool { @red == @green and @green == @blue }
+
+pub fn Rgb.is_black(self) -> Bool { @is_gray() and @red == 0 }
+
+pub fn Hsv.rgb(self) -> Rgb {
+  Rgb {
+    red: dimmed(@value, @saturation, fade(@hue, 0)),
+    green: dimmed(@value, @saturation, fade(@hue, 2 * sixth)),
+    blue: dimmed(@value, @saturation, fade(@hue, 4 * sixth)),
+  }
+}
+
+// Returns exactly this color, with the hue and saturation of `memory` wherever they still fit it.
+// Any hue fits a gray, any saturation fits black, and a dark or pale color has room for several.
+pub fn Rgb.remembering(self, memory: Hsv) -> Hsv {
+  claim result.rgb() == self
+  claim if memory.rgb() == self { result == memory }
+  claim if @is_gray() { result.hue == memory.hue }
+  claim if @is_black() { result.saturation == memory.saturation }
+
+  fresh = @hsv()
+  same_tint = Hsv { ..memory, value: fresh.value }
+  same_hue = Hsv { ..fresh, hue: memory.hue }
+  if memory.rgb() == self { return memory }
+  if same_tint.rgb() == self { return same_tint }
+  if same_hue.rgb() == self { return same_hue }
+  fresh
+}
+
+// Returns exactly this color. A gray gets the hue of red.
+pub fn Rgb.hsv(self) -> Hsv {
+  claim result.rgb() == self
+  claim if @is_gray() { result.saturation == 0 }
+  claim if @is_black() { result.value == 0 }
+
+  high = max(@red, max(@green, @blue))
+  low = min(@red, min(@green, @blue))
+  value = Int(high) * levels_per_byte
+  if high == low { return Hsv { hue: 0, saturation: 0, value } }
+
+  red = fade_between(high, @red, low)
+  green = fade_between(high, @green, low)
+  blue = fade_between(high, @blue, low)
+  Hsv { hue: hue_of(red, green, blue), saturation: saturation_of(high, low), value }
+}
+
+// How much of a primary color a hue leaves out, from none of it to all of it.
+type Fade = Int where 0 <= it <= sixth
+
+// A primary is at full strength within a sixth of a turn of its own hue, and fades out over the
+// next sixth.
+fn fade(hue: Level, primary: Level) -> Fade {
+  apart = (hue - primary).abs()
+  (min(apart, full - apart) - sixth).clamp(0, sixth)
+}
+
+// Returns the hue that has these fades. Every hue has one primary in full, and none of another.
+fn hue_of(red: Fade, green: Fade, blue: Fade) -> Level {
+  require min(red, min(green, blue)) == 0, max(red, max(green, blue)) == sixth
+
+  claim fade(result, 0) == red
+  claim fade(result, 2 * sixth) == green
+  claim fade(result, 4 * sixth) == blue
+
+  if red == 0 { return (blue - green).floor_mod(full) }
+  if green == 0 { 2 * sixth + red - blue } else { 4 * sixth + green - red }
+}
+
+// Returns one channel of a color, rounded to the nearest byte.
+fn dimmed(value: Level, saturation: Level, fade: Fade) -> u8 {
+  whole = full * sixth
+  u8(divide_rounding(value * (whole - saturation * fade), whole * levels_per_byte))
+}
+
+fn saturation_of(high: u8, low: u8) -> Level {
+  require low < high
+
+  divide_rounding(Int(high - low) * full, high)
+}
+
+// Returns the fade that gives `channel`, in a color whose channels run from `low` to `high`.
+fn fade_between(high: u8, channel: u8, low: u8) -> Fade {
+  require low <= channel <= high, low < high
+
+  claim dimmed(Int(high) * levels_per_byte, saturation_of(high, low), result) == channel
+  claim if channel == high { result == 0 }
+  claim if channel == low { result == sixth }
+
+  divide_rounding(Int(high - channel) * sixth, high - low)
+}
+
+// Divides to the nearest whole number, with halves going up.
+pub fn divide_rounding(amount: Size, divisor: Size) -> Int {
+  require divisor > 0
+
+  (2 * amount + divisor) / (2 * divisor)
+}
