@@ -1,0 +1,92 @@
+// The six numbers that a slider or a field can set, and what setting one does to the rest.
+import ./color { Hsv, Level, Rgb, divide_rounding, full }
+
+// A channel's reading is the whole number that its field shows, from 0 to `maximum`.
+pub table Channel | maximum: Int | is_rgb: Bool {
+  red             | 255          | true
+  green           | 255          | true
+  blue            | 255          | true
+  hue             | 360          | false
+  saturation      | 100          | false
+  value           | 100          | false
+}
+
+pub type SliderKey = increase | decrease | page_up | page_down | home | end
+
+// How many levels make one unit of the channel's reading.
+pub fn unit(channel: Channel) -> Int { full / channel.maximum }
+
+// How far along its slider the color is.
+pub fn level(color: Hsv, channel: Channel) -> Level {
+  match channel {
+    :red => Int(color.rgb().red) * unit(:red)
+    :green => Int(color.rgb().green) * unit(:green)
+    :blue => Int(color.rgb().blue) * unit(:blue)
+    :hue => color.hue
+    :saturation => color.saturation
+    :value => color.value
+  }
+}
+
+pub fn reading(color: Hsv, channel: Channel) -> Int {
+  nearest_reading(level(color, channel), channel)
+}
+
+fn nearest_reading(at: Level, channel: Channel) -> Int { divide_rounding(at, unit(channel)) }
+
+// Returns the color with one channel moved. Red, green and blue go to the nearest byte.
+pub fn with_level(color: Hsv, channel: Channel, to: Level) -> Hsv {
+  claim reading(result, channel) == nearest_reading(to, channel)
+  claim if not channel.is_rgb { level(result, channel) == to }
+  claim if to == level(color, channel) { result == color }
+  claim only_moves(channel, color, result)
+
+  byte = u8(nearest_reading(to, :red))
+  match channel {
+    :red => Rgb { ..color.rgb(), red: byte }.remembering(color)
+    :green => Rgb { ..color.rgb(), green: byte }.remembering(color)
+    :blue => Rgb { ..color.rgb(), blue: byte }.remembering(color)
+    :hue => Hsv { ..color, hue: to }
+    :saturation => Hsv { ..color, saturation: to }
+    :value => Hsv { ..color, value: to }
+  }
+}
+
+// Returns where a key sends a slider. A step keeps any fraction that a drag left, so that the
+// opposite key undoes it.
+pub fn after_key(from: Level, channel: Channel, key: SliderKey) -> Level {
+  target = match key {
+    :increase => from + unit(channel)
+    :decrease => from - unit(channel)
+    :page_up => from + 10 * unit(channel)
+    :page_down => from - 10 * unit(channel)
+    :home => 0
+    :end => full
+  }
+
+  target.clamp(0, full)
+}
+
+// What a channel's control has to leave alone: the other two channels of its kind, and whatever the
+// new color has no say in.
+pub spec fn only_moves(channel: Channel, before: Hsv, after: Hsv) -> Bool {
+  if channel.is_rgb {
+    (channel == :red or after.rgb().red == before.rgb().red)
+      and (channel == :green or after.rgb().green == before.rgb().green)
+      and (channel == :blue or after.rgb().blue == before.rgb().blue)
+      and remembers(before, after)
+  } else {
+    (channel == :hue or after.hue == before.hue)
+      and (channel == :saturation or after.saturation == before.saturation)
+      and (channel == :value or after.value == before.value)
+  }
+}
+
+// A gray has kept the hue, black has kept the saturation too, and the same color has kept it all.
+pub spec fn remembers(before: Hsv, after: Hsv) -> Bool {
+  now = after.rgb()
+  is_gray = now.red == now.green and now.green == now.blue
+  (not is_gray or after.hue == before.hue)
+    and (now != Rgb { red: 0, green: 0, blue: 0 } or after.saturation == before.saturation)
+    and (now != before.rgb() or after == before)
+}

@@ -1,0 +1,39 @@
+import colorpicker { Picker }
+import ./helpers { hsv_readings, rgb, sky }
+
+test "a swatch sets every channel, and leaves the previous color" {
+  var picker = Picker(sky)
+  picker.choose(rgb(204, 102, 153))
+  expect picker.color() == rgb(204, 102, 153) and picker.previous() == sky
+  expect hsv_readings(picker) == (330, 50, 80)
+}
+
+test "black and gray swatches keep the hue" {
+  var picker = Picker(sky)
+  picker.choose(rgb(0, 0, 0))
+  expect hsv_readings(picker) == (210, 50, 0)
+  picker.choose(rgb(255, 255, 255))
+  expect hsv_readings(picker) == (210, 0, 100)
+}
+
+test "reverting to an accepted black brings back its hue and saturation" {
+  var picker = Picker(sky)
+  picker.press(:value, :home)
+  picker.accept()
+  expect picker.previous() == rgb(0, 0, 0)
+
+  picker.choose(rgb(255, 0, 0))
+  picker.revert()
+  expect hsv_readings(picker) == (210, 50, 0)
+}
+
+test "following the app's color only interrupts when it's a different one" {
+  var picker = Picker(sky)
+  picker.press(:value, :home)
+  picker.follow(picker.color())
+  expect picker.cancel() and picker.color() == sky
+
+  picker.press(:value, :home)
+  picker.follow(rgb(1, 2, 3))
+  expect not picker.cancel() and picker.color() == rgb(1, 2, 3)
+}
