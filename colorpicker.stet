@@ -10,17 +10,25 @@ must not panic
 
 import ./channels { only_moves, remembers }
 import ./color as colors
+import ./fields
 
 pub type Rgb = colors.Rgb
 pub type Hsv = colors.Hsv
 pub type Level = colors.Level
 pub type Channel = channels.Channel
 pub type SliderKey = channels.SliderKey
+pub type Field = fields.Field
+pub type TextStatus = fields.TextStatus
 
 // One use of one control. Each of its events works from `start` and not from the event before, so a
 // color that it only passes through leaves no trace.
 type Gesture { start: Hsv, input: Input }
-type Input = keys(Channel)
+type Input = keys(Channel) | typing(Draft)
+
+// What's in the field that's being typed in. While that isn't valid, the color is `settled`, which
+// is the last one typed with all six digits, or else the one from before the typing. So the "#808"
+// on the way to "#808080" is forgotten, and so is the "30" on the way to a mistaken "300".
+type Draft { field: Field, text: Text, settled: Hsv }
 
 pub type Picker { current: Hsv, accepted: Hsv, gesture: Gesture? }
   claim if @gesture is some(gesture) { gesture.allows(@current) }
@@ -48,6 +56,17 @@ pub fn Picker.reading(self, channel: Channel) -> Int {
 
   channels.reading(@current, channel)
 }
+
+// What a field should show. While it's being typed in, that's just what was typed.
+pub fn Picker.text(self, field: Field) -> Text {
+  if @draft(field) is some(draft) { return draft.text }
+  match field {
+    :hex => fields.hex_text(@color())
+    :number(channel) => "{@reading(channel)}"
+  }
+}
+
+pub fn Picker.text_status(self, field: Field) -> TextStatus { fields.status(field, @text(field)) }
 
 // Swatches
 
@@ -109,6 +128,85 @@ fn Picker.start_of_keys(self, channel: Channel) -> Hsv {
   @current
 }
 
+// Text
+
+// Takes the whole text of a field, after each change to it. Text that the field already shows
+// changes nothing, since some toolkits report the app's own updates as if they were typed.
+pub fn Picker.type_text(edit self, field: Field, text: Str) {
+  spec is_new = text != (old self).text(field)
+  spec settled = (old self).settled(field)
+
+  claim @text(field) == text
+  claim if not is_new { identical(self, old self) }
+  claim if is_new and field is :hex {
+    every color: Rgb {
+      if fields.spells(fields.hex_digits(text), color) { @color() == color }
+    } and remembers(settled, @current)
+  }
+
+  claim if is_new and field is :number(channel) {
+    (fields.read_number(text, channel) is not :number(number) or @reading(channel) == number)
+      and only_moves(channel, settled, @current)
+  }
+
+  claim if is_new and fields.status(field, text) != :valid { @current == settled }
+  claim @accepted == old @accepted
+
+  if text == @text(field) { return }
+
+  start = if @draft(field) is not none and @gesture is some(gesture) {
+    gesture.start
+  } else {
+    @current
+  }
+
+  var draft = Draft { field, text, settled: @settled(field) }
+  color = draft.read()
+  @current = color
+  @gesture = Gesture { start, input: :typing(draft) }
+}
+
+// Ends the typing in a field, as Enter or a loss of focus should, so that it shows the color again.
+// For a channel's field, this also ends a run of its keys. It doesn't end a drag, since a field
+// loses the focus just after the press that begins one.
+pub fn Picker.leave(edit self, field: Field) {
+  claim @current == old @current and @accepted == old @accepted
+  claim @draft(field) is none
+
+  gesture = @gesture else return
+  is_over = match gesture.input {
+    :keys(channel) => field == :number(channel)
+    :typing(draft) => field == draft.field
+  }
+
+  if is_over { @gesture = none }
+}
+
+fn Picker.draft(self, field: Field) -> read Draft? {
+  gesture = try @gesture
+  if gesture.input is :typing(draft) and draft.field == field { draft } else { none }
+}
+
+fn Picker.settled(self, field: Field) -> Hsv { @draft(field)?.settled else @current }
+
+// Returns the color that the text stands for, and settles on it if it has all six digits.
+fn Draft.read(edit self) -> Hsv {
+  match @field {
+    :hex => match fields.read_hex(fields.hex_digits(@text)) {
+      :color(color) => {
+        @settled = color.remembering(@settled)
+        @settled
+      }
+      :shorthand(color) => color.remembering(@settled)
+      :incomplete | :invalid => @settled
+    }
+    :number(channel) => match fields.read_number(@text, channel) {
+      :number(number) => channels.with_level(@settled, channel, number * channels.unit(channel))
+      :incomplete | :invalid => @settled
+    }
+  }
+}
+
 // Keeping and undoing
 
 // Undoes the drag, the typing or the run of keys that's under way, as Escape should. Returns false
@@ -143,5 +241,6 @@ pub fn Picker.revert(edit self) {
 spec fn Gesture.allows(self, color: Hsv) -> Bool {
   match @input {
     :keys(channel) => only_moves(channel, @start, color)
+    :typing(_) => true
   }
 }

@@ -1,0 +1,122 @@
+import colorpicker { Channel, Field, Picker }
+import ./helpers { hsv_readings, rgb, sky }
+
+// Replaces a field's text, a key at a time.
+fn type_slowly(edit picker: Picker, field: Field, text: Str) {
+  for size in 0..=text.size {
+    picker.type_text(field, text[..size])
+    expect picker.text(field) == text[..size]
+  }
+}
+
+fn texts(picker: Picker) -> List<Text> {
+  var all: List<Text> = [picker.text(:hex)]
+  for channel in Channel.all { all.push(picker.text(:number(channel))) }
+  all
+}
+
+test "the other fields follow the one that's typed in, which is tidied when it's left" {
+  var picker = Picker(sky)
+  expect texts(picker) == ["#6699cc", "102", "153", "204", "210", "50", "80"]
+  type_slowly(edit picker, :hex, "F80")
+  expect texts(picker) == ["F80", "255", "136", "0", "32", "100", "100"]
+  picker.leave(:hex)
+  expect texts(picker) == ["#ff8800", "255", "136", "0", "32", "100", "100"]
+}
+
+test "a typed color survives a visit to every other field" (red: u8, green: u8, blue: u8) {
+  var picker = Picker(sky)
+  type_slowly(edit picker, :hex, [red, green, blue].map(byte => Int(byte).hex(2)).join(""))
+  picker.leave(:hex)
+  for channel in Channel.all {
+    picker.type_text(:number(channel), picker.text(:number(channel)))
+    picker.leave(:number(channel))
+  }
+
+  expect picker.color() == rgb(red, green, blue)
+}
+
+test "typing a gray keeps the hue, though its first three digits are a purple" {
+  var picker = Picker(sky)
+  type_slowly(edit picker, :hex, "#808")
+  expect picker.color() == rgb(136, 0, 136)
+  type_slowly(edit picker, :hex, "#808080")
+  expect picker.color() == rgb(128, 128, 128) and hsv_readings(picker) == (210, 0, 50)
+}
+
+test "a gray typed after a whole color keeps that color's hue" {
+  var picker = Picker(sky)
+  type_slowly(edit picker, :hex, "#00ff00")
+  type_slowly(edit picker, :hex, "#000000")
+  expect hsv_readings(picker) == (120, 100, 0)
+}
+
+test "erasing the text and leaving doesn't change the color" {
+  var picker = Picker(sky)
+  for size in reverse 0..7 { picker.type_text(:hex, "#6699cc"[..size]) }
+  expect picker.text_status(:hex) == :incomplete
+  picker.leave(:hex)
+  expect picker.color() == sky and picker.text(:hex) == "#6699cc"
+  expect picker.text_status(:hex) == :valid
+}
+
+test "a stray key after a whole color doesn't lose it" {
+  var picker = Picker(sky)
+  type_slowly(edit picker, :hex, "#123456x")
+  expect picker.text_status(:hex) == :invalid
+  picker.leave(:hex)
+  expect picker.text(:hex) == "#123456"
+}
+
+test "a number that's too large isn't taken for its first digits" {
+  var picker = Picker(sky)
+  type_slowly(edit picker, :number(:red), "300")
+  expect picker.text_status(:number(:red)) == :invalid and picker.color() == sky
+}
+
+test "typing the number that makes a gray keeps the hue from before" {
+  var picker = Picker(rgb(200, 128, 128))
+  type_slowly(edit picker, :number(:red), "128")
+  expect picker.color() == rgb(128, 128, 128) and picker.reading(:hue) == 0
+}
+
+test "typed hue, saturation and value are all kept, even where bytes can't hold them" {
+  var picker = Picker(sky)
+  type_slowly(edit picker, :number(:value), "1")
+  type_slowly(edit picker, :number(:hue), "37")
+  type_slowly(edit picker, :number(:saturation), "3")
+  picker.leave(:number(:saturation))
+  expect texts(picker) == ["#030302", "3", "3", "2", "37", "3", "1"]
+}
+
+test "another control takes over from half-typed text" {
+  var picker = Picker(sky)
+  picker.type_text(:hex, "#12")
+  picker.press(:red, :increase)
+  expect picker.text(:hex) == "#6799cc"
+}
+
+test "leaving one field doesn't disturb the typing in the next" {
+  var picker = Picker(sky)
+  picker.type_text(:hex, "#12")
+  picker.leave(:number(:red))
+  expect picker.text(:hex) == "#12"
+}
+
+test "cancel undoes all of the typing, until the field is left" {
+  var picker = Picker(sky)
+  type_slowly(edit picker, :hex, "#123456")
+  type_slowly(edit picker, :hex, "#654")
+  expect picker.cancel() and picker.text(:hex) == "#6699cc"
+
+  picker.type_text(:hex, "#123456")
+  picker.leave(:hex)
+  expect not picker.cancel() and picker.color() == rgb(0x12, 0x34, 0x56)
+}
+
+test "leaving a channel ends its run of keys" {
+  var picker = Picker(sky)
+  picker.press(:red, :increase)
+  picker.leave(:number(:red))
+  expect not picker.cancel() and picker.reading(:red) == 103
+}
