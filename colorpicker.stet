@@ -10,7 +10,9 @@ must not panic
 
 import ./channels { only_moves, remembers }
 import ./color as colors
+import ./controls { stays_with }
 import ./fields
+import ./geometry
 
 pub type Rgb = colors.Rgb
 pub type Hsv = colors.Hsv
@@ -19,11 +21,20 @@ pub type Channel = channels.Channel
 pub type SliderKey = channels.SliderKey
 pub type Field = fields.Field
 pub type TextStatus = fields.TextStatus
+pub type Point = geometry.Point
+pub type Length = controls.Length
+pub type Layout = controls.Layout
+pub type Control = controls.Control
+pub type Slider = controls.Slider
+pub type Square = controls.Square
 
 // One use of one control. Each of its events works from `start` and not from the event before, so a
 // color that it only passes through leaves no trace.
 type Gesture { start: Hsv, input: Input }
-type Input = keys(Channel) | typing(Draft)
+type Input = dragging(Drag) | keys(Channel) | typing(Draft)
+
+// `grip` is where the pointer took hold of the marker, if it did.
+type Drag { control: Control, pointer: Int, grip: Point? }
 
 // What's in the field that's being typed in. While that isn't valid, the color is `settled`, which
 // is the last one typed with all six digits, or else the one from before the typing. So the "#808"
@@ -57,6 +68,12 @@ pub fn Picker.reading(self, channel: Channel) -> Int {
   channels.reading(@current, channel)
 }
 
+// The center of a control's marker.
+pub fn Picker.marker(self, control: Control) -> Point { controls.marker(control, @current) }
+
+// The control that's being dragged.
+pub fn Picker.dragged(self) -> Control? { @drag()?.control }
+
 // What a field should show. While it's being typed in, that's just what was typed.
 pub fn Picker.text(self, field: Field) -> Text {
   if @draft(field) is some(draft) { return draft.text }
@@ -67,6 +84,81 @@ pub fn Picker.text(self, field: Field) -> Text {
 }
 
 pub fn Picker.text_status(self, field: Field) -> TextStatus { fields.status(field, @text(field)) }
+
+// The pointer
+
+// Begins a drag, and returns false if there's no control at that point. `pointer` tells fingers
+// apart, and while one of them is dragging, the others are ignored.
+pub fn Picker.pointer_down(edit self, layout: Layout, point: Point, pointer: Int = 0) -> Bool {
+  spec is_busy = (old self).drag() is some(drag) and drag.pointer != pointer
+  spec target = controls.hit(layout, old @current, point)
+
+  claim result == (not is_busy and point.is_finite() and target is not none)
+  claim if is_busy { identical(self, old self) }
+  claim if not result { @current == old @current }
+  claim if result and target is some(hit) {
+    identical(@dragged(), some(hit.control))
+      and stays_with(hit.control, old @current, @current)
+      and (not hit.is_on_marker or @current == old @current)
+  }
+
+  claim @accepted == old @accepted
+
+  // If this pointer is still dragging, its release was never reported.
+  @pointer_up(pointer)
+  if @drag() is not none or not point.is_finite() { return false }
+
+  hit = controls.hit(layout, @current, point) else return false
+  drag = Drag { control: hit.control, pointer, grip: if hit.is_on_marker { point } else { none } }
+  @gesture = Gesture { start: @current, input: :dragging(drag) }
+  @current = drag.color_at(@current, point)
+  true
+}
+
+// Moves the control where this pointer's drag began, wherever the pointer is now. A point that
+// isn't finite, as from scaling by a hidden element's width, is nowhere and moves nothing.
+pub fn Picker.pointer_move(edit self, point: Point, pointer: Int = 0) {
+  claim identical(@gesture, old @gesture) and @accepted == old @accepted
+  claim if @drag() is some(drag) and drag.pointer == pointer and point.is_finite() {
+    @gesture is some(gesture) and @current == drag.color_at(gesture.start, point)
+  } else {
+    @current == old @current
+  }
+
+  gesture = @gesture else return
+  if gesture.input is :dragging(drag) and drag.pointer == pointer and point.is_finite() {
+    @current = drag.color_at(gesture.start, point)
+  }
+}
+
+pub fn Picker.pointer_up(edit self, pointer: Int = 0) {
+  claim @current == old @current and @accepted == old @accepted
+  claim if (old self).drag() is some(drag) and drag.pointer == pointer {
+    @gesture is none
+  } else {
+    identical(self, old self)
+  }
+
+  if @drag()?.pointer == pointer { @gesture = none }
+}
+
+fn Picker.drag(self) -> Drag? {
+  gesture = try @gesture
+  if gesture.input is :dragging(drag) { drag } else { none }
+}
+
+// A marker that's held moves as far as the pointer has, and doesn't jump to it.
+fn Drag.color_at(self, start: Hsv, point: Point) -> Hsv {
+  claim stays_with(@control, start, result)
+  claim if @grip == point { result == start }
+
+  grip = @grip else return controls.pick(@control, start, point)
+  if point == grip { return start }
+
+  marker = controls.marker(@control, start)
+  target = Point { x: marker.x + (point.x - grip.x), y: marker.y + (point.y - grip.y) }
+  controls.pick(@control, start, target)
+}
 
 // Swatches
 
@@ -171,10 +263,11 @@ pub fn Picker.type_text(edit self, field: Field, text: Str) {
 // loses the focus just after the press that begins one.
 pub fn Picker.leave(edit self, field: Field) {
   claim @current == old @current and @accepted == old @accepted
-  claim @draft(field) is none
+  claim @draft(field) is none and identical(@drag(), (old self).drag())
 
   gesture = @gesture else return
   is_over = match gesture.input {
+    :dragging(_) => false
     :keys(channel) => field == :number(channel)
     :typing(draft) => field == draft.field
   }
@@ -240,6 +333,7 @@ pub fn Picker.revert(edit self) {
 // What a gesture may have made of the color that it began with.
 spec fn Gesture.allows(self, color: Hsv) -> Bool {
   match @input {
+    :dragging(drag) => stays_with(drag.control, @start, color)
     :keys(channel) => only_moves(channel, @start, color)
     :typing(_) => true
   }

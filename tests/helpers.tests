@@ -1,4 +1,4 @@
-import colorpicker { Picker, Rgb }
+import colorpicker { Channel, Control, Layout, Picker, Point, Rgb, Slider, Square }
 
 pub fn rgb(red: u8, green: u8, blue: u8) -> Rgb { Rgb { red, green, blue } }
 
@@ -8,3 +8,21 @@ pub const sky = Rgb { red: 102, green: 153, blue: 204 }
 pub fn hsv_readings(picker: Picker) -> (Int, Int, Int) {
   (picker.reading(:hue), picker.reading(:saturation), picker.reading(:value))
 }
+
+pub fn at(x: F64, y: F64) -> Point { Point { x, y } }
+
+pub fn is_near(a: Point, b: Point, tolerance: F64 = 1e-9) -> Bool {
+  (a.x - b.x).hypot(a.y - b.y) <= tolerance
+}
+
+// It runs from x = 10 to 210, and from y = 20 to 120.
+pub const square: Control = :square(Square { top_left: at(10, 20), width: 200, height: 100 })
+
+// The sliders start at x = 0, and have a pixel for each unit. Red is at y = 200, and each of the
+// others is 20 below the last.
+pub fn slider(channel: Channel) -> Control {
+  y = F64(200 + 20 * Int(channel))
+  :slider(Slider { channel, from: at(0, y), to: at(F64(channel.maximum), y), thickness: 10 })
+}
+
+pub const layout = Layout { controls: [square] + Channel.all.map(slider), marker_radius: 6 }
