@@ -17,11 +17,11 @@ pub data Rgb { red: u8, green: u8, blue: u8 }
 // too. Hues of 0 and `full` are both red, and are the two ends of a hue slider.
 pub data Hsv { hue: Level, saturation: Level, value: Level }
 
-pub fn Rgb.is_gray(self) -> Bool { @red == @green and @green == @blue }
+internal fn Rgb.is_gray(self) -> Bool { @red == @green and @green == @blue }
 
-pub fn Rgb.is_black(self) -> Bool { @is_gray() and @red == 0 }
+internal fn Rgb.is_black(self) -> Bool { @is_gray() and @red == 0 }
 
-pub fn Hsv.rgb(self) -> Rgb {
+internal fn Hsv.rgb(self) -> Rgb {
   Rgb {
     red: dimmed(@value, @saturation, fade(@hue, 0)),
     green: dimmed(@value, @saturation, fade(@hue, 2 * sixth)),
@@ -31,7 +31,7 @@ pub fn Hsv.rgb(self) -> Rgb {
 
 // Returns exactly this color, with the hue and saturation of `memory` wherever they still fit it.
 // Any hue fits a gray, any saturation fits black, and a dark or pale color has room for several.
-pub fn Rgb.remembering(self, memory: Hsv) -> Hsv {
+internal fn Rgb.remembering(self, memory: Hsv) -> Hsv {
   claim result.rgb() == self
   claim if memory.rgb() == self { result == memory }
   claim if @is_gray() { result.hue == memory.hue }
@@ -47,7 +47,7 @@ pub fn Rgb.remembering(self, memory: Hsv) -> Hsv {
 }
 
 // Returns exactly this color. A gray gets the hue of red.
-pub fn Rgb.hsv(self) -> Hsv {
+internal fn Rgb.hsv(self) -> Hsv {
   claim result.rgb() == self
   claim if @is_gray() { result.saturation == 0 }
   claim if @is_black() { result.value == 0 }

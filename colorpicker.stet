@@ -9,14 +9,13 @@ pub module
 must not panic
 
 import ./channels { only_moves, remembers }
-import ./color as colors
+import ./color as colors { Hsv }
 import ./controls { stays_with }
 import ./fields
 import ./geometry
+import ./triangle as triangles
 
 pub type Rgb = colors.Rgb
-pub type Hsv = colors.Hsv
-pub type Level = colors.Level
 pub type Channel = channels.Channel
 pub type SliderKey = channels.SliderKey
 pub type Field = fields.Field
@@ -27,6 +26,9 @@ pub type Layout = controls.Layout
 pub type Control = controls.Control
 pub type Slider = controls.Slider
 pub type Square = controls.Square
+pub type Ring = controls.Ring
+pub type Triangle = controls.Triangle
+pub type Corners = triangles.Corners
 
 // One use of one control. Each of its events works from `start` and not from the event before, so a
 // color that it only passes through leaves no trace.
@@ -70,6 +72,9 @@ pub fn Picker.reading(self, channel: Channel) -> Int {
 
 // The center of a control's marker.
 pub fn Picker.marker(self, control: Control) -> Point { controls.marker(control, @current) }
+
+// Where a triangle's corners are, now that it has turned.
+pub fn Picker.corners(self, triangle: Triangle) -> Corners { controls.corners(triangle, @current) }
 
 // The control that's being dragged.
 pub fn Picker.dragged(self) -> Control? { @drag()?.control }

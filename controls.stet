@@ -1,7 +1,8 @@
 // The controls that can be dragged: which color a point picks, and where a color's marker goes.
 import ./channels { Channel, only_moves }
-import ./color { Hsv, Level, full }
-import ./geometry { Point, between, distance, fraction_along }
+import ./color { Hsv, Level, Rgb, full }
+import ./geometry { Point, around, between, distance, fraction_along, turn_toward }
+import ./triangle as triangles { Corners, Mix }
 
 pub type Length = F64 where it.is_finite() and it >= 0.0
 
@@ -14,7 +15,16 @@ pub data Slider { channel: Channel, from: Point, to: Point, thickness: Length }
 pub data Square { top_left: Point, width: Length, height: Length }
   where top_left.is_finite() and width > 0.0 and height > 0.0
 
-pub type Control = slider(Slider) | square(Square)
+// Red is at the top, and the hue grows clockwise, as in a CSS conic gradient.
+pub data Ring { center: Point, inner_radius: Length, outer_radius: Length }
+  where center.is_finite() and inner_radius < outer_radius
+
+// An equilateral triangle whose corners are `radius` from its center. Clockwise, they are the pure
+// hue, black and white. The first points at the hue's place on a ring, or else straight up.
+pub data Triangle { center: Point, radius: Length, turns_with_hue: Bool = true }
+  where center.is_finite() and radius > 0.0
+
+pub type Control = slider(Slider) | square(Square) | ring(Ring) | triangle(Triangle)
 
 // Where controls overlap, the first one listed gets the press. A press within `marker_radius` of a
 // marker takes hold of it without moving it.
@@ -32,11 +42,11 @@ pub fn hit(layout: Layout, color: Hsv, point: Point) -> Hit? {
     return Hit { control: nearest, is_on_marker: true }
   }
 
-  control = try layout.controls.first_where(control => covers(control, point))
+  control = try layout.controls.first_where(control => covers(control, color, point))
   Hit { control, is_on_marker: false }
 }
 
-pub fn covers(control: Control, point: Point) -> Bool {
+pub fn covers(control: Control, color: Hsv, point: Point) -> Bool {
   match control {
     :slider(slider) => {
       along = fraction_along(slider.from, slider.to, point)
@@ -47,6 +57,8 @@ pub fn covers(control: Control, point: Point) -> Bool {
       (across, up) = square.fractions(point)
       0.0 <= across <= 1.0 and 0.0 <= up <= 1.0
     }
+    :ring(ring) => ring.inner_radius <= distance(ring.center, point) <= ring.outer_radius
+    :triangle(triangle) => corners(triangle, color).surround(point)
   }
 }
 
@@ -57,6 +69,12 @@ pub fn marker(control: Control, color: Hsv) -> Point {
     :square(square) => Point {
       x: square.top_left.x + square.width * fraction(color.saturation),
       y: square.top_left.y + square.height * fraction(full - color.value),
+    }
+    :ring(ring) =>
+      around(ring.center, (ring.inner_radius + ring.outer_radius) / 2.0, fraction(color.hue))
+    :triangle(triangle) => {
+      hue = fraction(color.value) * fraction(color.saturation)
+      corners(triangle, color).point_of(Mix { hue, white: fraction(color.value) - hue })
     }
   }
 }
@@ -74,7 +92,25 @@ pub fn pick(control: Control, color: Hsv, point: Point) -> Hsv {
       (across, up) = square.fractions(point)
       Hsv { hue: color.hue, saturation: nearest_level(across), value: nearest_level(up) }
     }
+    :ring(ring) => {
+      turn = turn_toward(ring.center, point) else return color
+      Hsv { ..color, hue: nearest_level(turn) % full }
+    }
+    :triangle(triangle) => with_mix(color, corners(triangle, color).nearest_mix(point))
   }
+}
+
+pub fn corners(triangle: Triangle, color: Hsv) -> Corners {
+  turn = if triangle.turns_with_hue { fraction(color.hue) } else { 0.0 }
+  triangles.corners(triangle.center, triangle.radius, turn)
+}
+
+// Every saturation meets at the black corner, so the one from before is kept there.
+fn with_mix(color: Hsv, mix: Mix) -> Hsv {
+  value = nearest_level(mix.hue + mix.white)
+  darkened = Hsv { ..color, value }
+  if darkened.rgb().is_black() { return darkened }
+  Hsv { ..darkened, saturation: nearest_level(mix.hue / (mix.hue + mix.white)) }
 }
 
 // How far the point is from the left edge and from the bottom, as fractions of the sides.
@@ -92,5 +128,9 @@ pub spec fn stays_with(control: Control, before: Hsv, after: Hsv) -> Bool {
   match control {
     :slider(slider) => only_moves(slider.channel, before, after)
     :square(_) => after.hue == before.hue
+    :ring(_) => after.saturation == before.saturation and after.value == before.value
+    :triangle(_) => after.hue == before.hue
+      and (after.rgb() != Rgb { red: 0, green: 0, blue: 0 }
+        or after.saturation == before.saturation)
   }
 }

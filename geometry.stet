@@ -1,9 +1,10 @@
-// Points and straight lines, in whatever unit the app draws in.
+// Points, lines and angles, in whatever unit the app draws in.
+import math { tau }
 
 // x grows to the right, and y grows downward.
 pub data Point { x: F64, y: F64 }
 
-pub fn Point.is_finite(self) -> Bool { @x.is_finite() and @y.is_finite() }
+internal fn Point.is_finite(self) -> Bool { @x.is_finite() and @y.is_finite() }
 
 pub fn distance(a: Point, b: Point) -> F64 { (a.x - b.x).hypot(a.y - b.y) }
 
@@ -19,4 +20,15 @@ pub fn fraction_along(from: Point, to: Point, point: Point) -> F64 {
   across = (to.x - from.x) / length
   down = (to.y - from.y) / length
   ((point.x - from.x) * across + (point.y - from.y) * down) / length
+}
+
+// A point on a circle, by the fraction of a turn clockwise from the top.
+pub fn around(center: Point, radius: F64, turn: F64) -> Point {
+  Point { x: center.x + radius * (turn * tau).sin(), y: center.y - radius * (turn * tau).cos() }
+}
+
+// The fraction of a turn, clockwise from the top, at which a point lies. The center has none.
+pub fn turn_toward(center: Point, point: Point) -> F64? {
+  if point == center { return none }
+  ((point.x - center.x).atan2(center.y - point.y) / tau).floor_mod(1.0)
 }

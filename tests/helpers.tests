@@ -1,4 +1,4 @@
-import colorpicker { Channel, Control, Layout, Picker, Point, Rgb, Slider, Square }
+import colorpicker { Channel, Control, Layout, Picker, Point, Rgb, Ring, Slider, Square, Triangle }
 
 pub fn rgb(red: u8, green: u8, blue: u8) -> Rgb { Rgb { red, green, blue } }
 
@@ -25,4 +25,12 @@ pub fn slider(channel: Channel) -> Control {
   :slider(Slider { channel, from: at(0, y), to: at(F64(channel.maximum), y), thickness: 10 })
 }
 
-pub const layout = Layout { controls: [square] + Channel.all.map(slider), marker_radius: 6 }
+pub const center = at(500, 100)
+pub const ring: Control = :ring(Ring { center, inner_radius: 80, outer_radius: 100 })
+pub const turning = Triangle { center, radius: 70 }
+pub const triangle: Control = :triangle(turning)
+
+pub const layout = Layout {
+  controls: [square, ring, triangle] + Channel.all.map(slider),
+  marker_radius: 6,
+}
