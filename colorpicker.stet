@@ -13,6 +13,7 @@ import ./color as colors { Hsv }
 import ./controls { stays_with }
 import ./fields
 import ./geometry
+import ./paint
 import ./triangle as triangles
 
 pub type Rgb = colors.Rgb
@@ -29,6 +30,7 @@ pub type Square = controls.Square
 pub type Ring = controls.Ring
 pub type Triangle = controls.Triangle
 pub type Corners = triangles.Corners
+pub type Stop = paint.Stop
 
 // One use of one control. Each of its events works from `start` and not from the event before, so a
 // color that it only passes through leaves no trace.
@@ -76,6 +78,17 @@ pub fn Picker.marker(self, control: Control) -> Point { controls.marker(control,
 // Where a triangle's corners are, now that it has turned.
 pub fn Picker.corners(self, triangle: Triangle) -> Corners { controls.corners(triangle, @current) }
 
+// The stops of a slider's track, from its `from` to its `to`. The hue's are also the ring's.
+pub fn Picker.gradient(self, channel: Channel) -> List<Stop> { paint.gradient(@current, channel) }
+
+// The color of the square's top right corner, and of the triangle's hue corner.
+pub fn Picker.pure_hue(self) -> Rgb { paint.pure_hue(@current) }
+
+// The color of a control at a point, or none if it isn't there. This is for painting by pixels.
+pub fn Picker.color_at(self, control: Control, point: Point) -> Rgb? {
+  paint.color_at(control, @current, point)
+}
+
 // The control that's being dragged.
 pub fn Picker.dragged(self) -> Control? { @drag()?.control }
 
@@ -89,6 +102,9 @@ pub fn Picker.text(self, field: Field) -> Text {
 }
 
 pub fn Picker.text_status(self, field: Field) -> TextStatus { fields.status(field, @text(field)) }
+
+// A color as "#rrggbb", for CSS and SVG.
+pub fn hex(color: Rgb) -> Text { fields.hex_text(color) }
 
 // The pointer
 

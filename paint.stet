@@ -1,0 +1,38 @@
+// The colors that the controls are painted with.
+import ./channels { Channel }
+import ./color { Hsv, Level, Rgb, full, sixth }
+import ./controls { Control, fraction }
+import ./geometry { Point }
+
+// `offset` runs from 0 to 1. Between two stops, blend red, green and blue evenly, as CSS does.
+pub data Stop { offset: F64, color: Rgb }
+
+pub fn pure_hue(color: Hsv) -> Rgb { Hsv { hue: color.hue, saturation: full, value: full }.rgb() }
+
+pub fn gradient(color: Hsv, channel: Channel) -> List<Stop> {
+  if channel == :hue { return List.filled_by(7, i => stop(color, :hue, i * sixth)) }
+  [stop(color, channel, 0), stop(color, channel, full)]
+}
+
+pub fn color_at(control: Control, color: Hsv, point: Point) -> Rgb? {
+  if not controls.covers(control, color, point) { return none }
+
+  picked = controls.pick(control, color, point)
+  is_hue_track = match control {
+    :slider(slider) => slider.channel == :hue
+    :ring(_) => true
+    :square(_) | :triangle(_) => false
+  }
+
+  if is_hue_track { pure_hue(picked) } else { picked.rgb() }
+}
+
+// A track shows the color that it would pick, except that a hue track is always vivid. It would
+// otherwise be blank for a gray, just when its marker is the only sign of the hue.
+fn stop(color: Hsv, channel: Channel, level: Level) -> Stop {
+  picked = channels.with_level(color, channel, level)
+  Stop {
+    offset: fraction(level),
+    color: if channel == :hue { pure_hue(picked) } else { picked.rgb() },
+  }
+}
