@@ -11,7 +11,7 @@ must not panic
 import ./channels { only_moves, remembers }
 import ./color as colors { Hsv }
 import ./controls { stays_with }
-import ./fields
+import ./fields { is_shown_by }
 import ./geometry
 import ./paint
 import ./triangle as triangles
@@ -94,10 +94,13 @@ pub fn Picker.dragged(self) -> Control? { @drag()?.control }
 
 // What a field should show. While it's being typed in, that's just what was typed.
 pub fn Picker.text(self, field: Field) -> Text {
+  claim is_shown_by(field, result, @current)
+  claim if @draft(field) is none { fields.status(field, result) == :valid }
+
   if @draft(field) is some(draft) { return draft.text }
   match field {
     :hex => fields.hex_text(@color())
-    :number(channel) => "{@reading(channel)}"
+    :number(channel) => fields.number_text(@reading(channel))
   }
 }
 
@@ -251,17 +254,9 @@ pub fn Picker.type_text(edit self, field: Field, text: Str) {
 
   claim @text(field) == text
   claim if not is_new { identical(self, old self) }
-  claim if is_new and field is :hex {
-    every color: Rgb {
-      if fields.spells(fields.hex_digits(text), color) { @color() == color }
-    } and remembers(settled, @current)
-  }
-
-  claim if is_new and field is :number(channel) {
-    (fields.read_number(text, channel) is not :number(number) or @reading(channel) == number)
-      and only_moves(channel, settled, @current)
-  }
-
+  claim is_shown_by(field, text, @current)
+  claim if is_new and field is :hex { remembers(settled, @current) }
+  claim if is_new and field is :number(channel) { only_moves(channel, settled, @current) }
   claim if is_new and fields.status(field, text) != :valid { @current == settled }
   claim @accepted == old @accepted
 
@@ -356,6 +351,11 @@ spec fn Gesture.allows(self, color: Hsv) -> Bool {
   match @input {
     :dragging(drag) => stays_with(drag.control, @start, color)
     :keys(channel) => only_moves(channel, @start, color)
-    :typing(_) => true
+    :typing(draft) => is_shown_by(draft.field, draft.text, color)
   }
+}
+
+// Whether this is still the gesture that was under way in `earlier`.
+internal spec fn Picker.continues(self, earlier: Picker) -> Bool {
+  identical(@gesture, earlier.gesture)
 }

@@ -1,7 +1,7 @@
 // Reads and writes the text of the hexadecimal field and the number fields.
 import unicode
 import ./channels { Channel }
-import ./color { Rgb }
+import ./color { Hsv, Rgb }
 
 pub type Field = hex | number(Channel)
 
@@ -14,7 +14,15 @@ pub type NumberEntry = number(Int) | incomplete | invalid
 
 // Writes a color as "#rrggbb".
 pub fn hex_text(color: Rgb) -> Text {
+  claim spells(hex_digits(result), color)
+
   "#{Int(color.red).hex(2)}{Int(color.green).hex(2)}{Int(color.blue).hex(2)}"
+}
+
+pub fn number_text(number: Size) -> Text {
+  claim unicode.trim(result).bytes.parse_digits(10) == number
+
+  "{number}"
 }
 
 // What's left of the hexadecimal field's text without the spaces around it and its "#".
@@ -86,4 +94,15 @@ pub spec fn spells(digits: [u8], color: Rgb) -> Bool {
         and color.green == 16 * digit_of(digits[2]) + digit_of(digits[3])
         and color.blue == 16 * digit_of(digits[4]) + digit_of(digits[5])
     }
+}
+
+// If a field's text stands for a color or a reading at all, it's exactly this color's.
+pub spec fn is_shown_by(field: Field, text: Str, color: Hsv) -> Bool {
+  match field {
+    :hex => every spelled: Rgb {
+      if spells(hex_digits(text), spelled) { spelled == color.rgb() }
+    }
+    :number(channel) => read_number(text, channel) is not :number(number)
+      or number == channels.reading(color, channel)
+  }
 }

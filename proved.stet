@@ -1,0 +1,57 @@
+// Laws about several calls in a row, in terms of what an app can see. Users can't import this.
+import ./colorpicker { Field, Layout, Picker, Point, Rgb }
+import ./fields
+
+// However a drag wanders, it stays with its control, and is as it began once the pointer is back.
+pub fn drag_and_return(edit picker: Picker, layout: Layout, start: Point, path: [Point]) -> Bool {
+  claim result
+
+  if not picker.pointer_down(layout, start) { return true }
+  spec pressed = picker
+  before = (picker.color(), picker.reading(:hue), picker.reading(:saturation))
+  for point in path {
+    invariant picker.continues(pressed)
+
+    picker.pointer_move(point)
+  }
+
+  picker.pointer_move(start)
+  before == (picker.color(), picker.reading(:hue), picker.reading(:saturation))
+}
+
+// No drag that begins in the shade area turns the hue, even if it crosses the ring.
+pub fn drag_in_shade(edit picker: Picker, layout: Layout, start: Point, path: [Point]) -> Bool {
+  claim result
+
+  hue = picker.reading(:hue)
+  if not picker.pointer_down(layout, start) { return true }
+  if picker.dragged() is not some(:square(_) | :triangle(_)) { return true }
+  for point in path {
+    invariant picker.reading(:hue) == hue and picker.dragged() is some(:square(_) | :triangle(_))
+
+    picker.pointer_move(point)
+  }
+
+  picker.reading(:hue) == hue
+}
+
+// What happens as someone moves among the controls without using one.
+pub type Visit = leave(Field) | echo(Field) | follow | release(Int) | accept
+
+// A typed color is reported exactly, and stays so whichever controls are visited next.
+pub fn type_and_visit(edit picker: Picker, text: Str, color: Rgb, visits: [Visit]) {
+  claim if fields.spells(fields.hex_digits(text), color) { picker.color() == color }
+
+  picker.type_text(:hex, text)
+  for visit in visits {
+    invariant if fields.spells(fields.hex_digits(text), color) { picker.color() == color }
+
+    match visit {
+      :leave(field) => picker.leave(field)
+      :echo(field) => picker.type_text(field, picker.text(field))
+      :follow => picker.follow(picker.color())
+      :release(pointer) => picker.pointer_up(pointer)
+      :accept => picker.accept()
+    }
+  }
+}
