@@ -120,3 +120,10 @@ test "leaving a channel ends its run of keys" {
   picker.leave(:number(:red))
   expect not picker.cancel() and picker.reading(:red) == 103
 }
+
+test "a number field says whether its text can be used" {
+  var picker = Picker(sky)
+  expect picker.text_status(:number(:hue)) == :valid
+  picker.type_text(:number(:hue), "")
+  expect picker.text_status(:number(:hue)) == :incomplete and picker.color() == sky
+}

@@ -1,0 +1,158 @@
+// Generated sessions that mix every control, checked by what the user would see.
+import colorpicker { Channel, Control, Field, Picker, Point, Rgb, SliderKey, hex }
+import ./helpers { at, center, hsv_readings, is_near, layout }
+
+type Place = Int where 0 <= it < 9  // One of the layout's controls.
+type Finger = Int where 0 <= it <= 1
+type TypedSize = Int where 0 <= it <= 7  // How much of a color's text has been typed.
+
+// Few enough values that grays and blacks are common.
+type Byte = zero | one | half | top | other(u8)
+data Swatch { red: Byte, green: Byte, blue: Byte }
+
+// A point is given by its offset from a marker, so that most presses land on something.
+data Spot { place: Place, right: i8, down: i8 }
+
+type Step =
+  | down(Spot, Finger)
+  | move(Spot, Finger)
+  | up(Finger)
+  | press(Channel, SliderKey)
+  | type_hex(Swatch, TypedSize)
+  | type_number(Channel, u8)
+  | leave(Field)
+  | choose(Swatch)
+  | cancel
+  | accept
+  | revert
+
+fn Byte.value(self) -> u8 {
+  match self {
+    :zero => 0
+    :one => 1
+    :half => 128
+    :top => 255
+    :other(value) => value
+  }
+}
+
+fn Swatch.color(self) -> Rgb {
+  Rgb { red: @red.value(), green: @green.value(), blue: @blue.value() }
+}
+
+fn Spot.point(self, picker: Picker) -> Point {
+  marker = picker.marker(layout.controls[@place])
+  at(marker.x + F64(@right) * 0.7, marker.y + F64(@down) * 0.7)
+}
+
+fn play(edit picker: Picker, step: Step) {
+  match step {
+    :down(spot, finger) => _ = picker.pointer_down(layout, spot.point(picker), finger)
+    :move(spot, finger) => picker.pointer_move(spot.point(picker), finger)
+    :up(finger) => picker.pointer_up(finger)
+    :press(channel, key) => picker.press(channel, key)
+    :type_hex(swatch, size) => picker.type_text(:hex, hex(swatch.color())[..size])
+    :type_number(channel, number) => picker.type_text(:number(channel), "{number}")
+    :leave(field) => picker.leave(field)
+    :choose(swatch) => picker.choose(swatch.color())
+    :cancel => _ = picker.cancel()
+    :accept => picker.accept()
+    :revert => picker.revert()
+  }
+}
+
+fn after(first: Swatch, steps: [Step]) -> Picker {
+  var picker = Picker(first.color())
+  for step in steps { play(edit picker, step) }
+  picker
+}
+
+// Everything about the color that can be seen, including what only the markers show.
+fn look(picker: Picker) -> (Rgb, (Int, Int, Int), List<Point>) {
+  (picker.color(), hsv_readings(picker), layout.controls.map(control => picker.marker(control)))
+}
+
+test "each step changes only what it should" (first: Swatch, steps: List<Step>) {
+  var picker = Picker(first.color()), accepted = look(picker)
+  for step in steps {
+    before = look(picker)
+    dragged = picker.dragged()
+    play(edit picker, step)
+    match step {
+      :move(_, _) => expect picker.dragged() == dragged
+      :up(_) | :leave(_) => expect look(picker) == before
+      :type_hex(swatch, 7) | :choose(swatch) => expect picker.color() == swatch.color()
+      :type_number(channel, number) if number <= channel.maximum =>
+        expect picker.reading(channel) == number
+      :accept => accepted = before
+      :revert => expect look(picker) == accepted
+      else => {}
+    }
+
+    expect picker.previous() == accepted.0
+  }
+}
+
+test "every marker sits on the current color" (first: Swatch, steps: List<Step>) {
+  picker = after(first, steps)
+  for control in layout.controls {
+    // A marker on an edge may be a float's width outside, so this looks just around it.
+    marker = picker.marker(control)
+    around = [
+      (1e-6, 0.0),
+      (-1e-6, 0.0),
+      (0.0, 1e-6),
+      (0.0, -1e-6),
+      (1e-6, 1e-6),
+      (1e-6, -1e-6),
+      (-1e-6, 1e-6),
+      (-1e-6, -1e-6),
+    ]
+    under = around.filter_map(((x, y)) => picker.color_at(control, at(marker.x + x, marker.y + y)))
+    is_hue = control is :ring(_) or (control is :slider(slider) and slider.channel == :hue)
+    expect under.has(if is_hue { picker.pure_hue() } else { picker.color() })
+  }
+}
+
+test "clicking every marker in turn changes nothing" (first: Swatch, steps: List<Step>) {
+  var picker = after(first, steps)
+  for finger in 0..=1 { picker.pointer_up(finger) }
+  before = look(picker)
+  for control in layout.controls {
+    // A real pointer is on a whole pixel, and not at the marker's exact center.
+    pixel = at(picker.marker(control).x.round(), picker.marker(control).y.round())
+    expect picker.pointer_down(layout, pixel) and picker.dragged() == control
+    picker.pointer_move(pixel)
+    picker.pointer_up()
+    expect look(picker) == before
+  }
+}
+
+// Where the marker belongs, worked out for the test layout. wheel.tests covers the triangle.
+fn resting_place(control: Control, pointer: Point) -> Point? {
+  match control {
+    :square(_) => at(pointer.x.clamp(10, 210), pointer.y.clamp(20, 120))
+    :slider(slider) => {
+      x = pointer.x.clamp(0, slider.to.x)
+      at(if slider.channel.is_rgb { x.round() } else { x }, slider.to.y)
+    }
+    :ring(_) => {
+      scale = 90.0 / (pointer.x - center.x).hypot(pointer.y - center.y)
+      at(center.x + (pointer.x - center.x) * scale, center.y + (pointer.y - center.y) * scale)
+    }
+    :triangle(_) => none
+  }
+}
+
+test "a marker rests at its control's nearest point to the pointer" (path: List<(i16, i16)>) {
+  var picker = Picker(Rgb { red: 250, green: 240, blue: 200 })
+  press = each(at(50, 100), at(590, 100), at(20, 200), at(200, 260), at(90, 280), at(5, 300))
+  expect picker.pointer_down(layout, press)
+  control = picker.dragged() else panic("the press began a drag")
+  for (x, y) in path {
+    pointer = at(F64(x) + 0.3, F64(y) + 0.3)
+    picker.pointer_move(pointer)
+    expect resting_place(control, pointer) is some(rest)
+      and is_near(picker.marker(control), rest, 0.01)
+  }
+}
