@@ -17,3 +17,23 @@
    move it.
 6. My half-typed text is never rewritten while I type, and is never taken for a color.
 7. I can always get the previous color back, exactly as it was.
+
+## Other rules
+- Text that's incomplete or invalid shows the last color that was typed with all six digits, or else
+  the color from before the typing. Three digits are a color for as long as they stand.
+- A number that's out of range is invalid, and isn't clamped. Signs and fractions are invalid too.
+- A field that isn't being typed in shows the color as lowercase `#rrggbb`, or as a whole number.
+- During a drag, some typing or a run of keys, a gray has the hue from when that began (or from the
+  last six-digit color), and not the hue of whatever was passed on the way.
+- A new color keeps the old hue, and then the old saturation, if they still round to it. So a very
+  dark or pale color can show different readings depending on what came before.
+- A key moves by 1, and a page key by 10. The hue stops at 0 and 360, and only the ring wraps.
+- The square's bottom edge is all black, but still sets the saturation. The triangle's black corner
+  and the ring's exact center keep what the drag began with.
+- The ring's marker stays on the middle of its band, and a slider's on its center line.
+- The hue's track is always vivid. Every other track shows the colors that it would pick.
+- A press goes to the nearest marker in reach, and otherwise to the first control listed under it.
+- A drag keeps the shape and place that its control had at the press.
+- A key, typing, a swatch, `accept` or `revert` ends a drag. A second finger or a field losing the
+  focus doesn't.
+- A pointer position that isn't finite is ignored.

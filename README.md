@@ -1,2 +1,94 @@
 # colorpicker
-Keeps a color picker's hue ring, shade area, sliders and text fields in agreement.
+Keeps a color picker's hue ring, shade area, sliders and text fields in agreement. You pass it
+events and draw what it reports. It remembers the hue and saturation through gray, black and
+rounding, and reports a typed color exactly. It draws nothing itself, and uses no ports.
+
+Add it with `stet add PATH_TO_THIS_FOLDER ui/colorpicker`, and then:
+
+```stet
+import ui/colorpicker { Control, Layout, Picker, Point, Rgb, Ring, Triangle }
+
+fn main() {
+  center = Point { x: 100, y: 100 }
+  ring: Control = :ring(Ring { center, inner_radius: 80, outer_radius: 100 })
+  shades: Control = :triangle(Triangle { center, radius: 76 })
+  layout = Layout { controls: [ring, shades], marker_radius: 6 }
+
+  var picker = Picker(Rgb { red: 102, green: 153, blue: 204 })
+  picker.type_text(:hex, "#000")
+  picker.leave(:hex)
+  Console.print("{picker.text(:hex)} has hue {picker.reading(:hue)}")  // #000000 has hue 210
+
+  _ = picker.pointer_down(layout, Point { x: 190, y: 100 })  // On the ring,
+  picker.pointer_move(Point { x: 100, y: 500 })  // and then far below it.
+  picker.pointer_up()
+  Console.print("the ring's marker is at y = {picker.marker(ring).y}")  // 190
+
+  picker.press(:value, :end)
+  Console.print(colorpicker.hex(picker.color()))  // #80ffff
+}
+```
+
+demo/main.stet plays a longer session, and draws every kind of control in the terminal. Build it
+with `stet build demo/main.stet -o tmp/demo`.
+
+## Laying it out
+A `Layout` lists any controls that you like, in your own units, with y growing downward. A press
+within `marker_radius` of a marker takes hold of it without changing the color.
+
+| Control | What it sets |
+|-|-|
+| `:ring(Ring { center, inner_radius, outer_radius })` | The hue, clockwise from red at the top |
+| `:triangle(Triangle { center, radius })` | Saturation and value. It turns with the hue, unless `turns_with_hue: false` |
+| `:square(Square { top_left, width, height })` | Saturation to the right, and value upward |
+| `:slider(Slider { channel, from, to, thickness })` | One channel, along a line in any direction |
+
+The channels are `:red`, `:green` and `:blue` (to 255), `:hue` (to 360), and `:saturation` and
+`:value` (to 100). A field is `:hex` or `:number(channel)`. Building a control with no length, or at
+a place that isn't finite, panics, so leave a hidden one out of the layout.
+
+## Events
+| Call | When |
+|-|-|
+| `pointer_down(layout, point)`, `pointer_move(point)`, `pointer_up()` | On pointer events. The first returns whether a drag began, so that you can capture the pointer. For touch, pass the finger's id last |
+| `press(channel, key)` | On a slider key: `:increase`, `:decrease`, `:page_up`, `:page_down`, `:home` or `:end`. The channel needs no slider, so this also gives keys to a ring or a shade area |
+| `type_text(field, text)` | Whenever a field's text changes. Hexadecimal has three or six digits, and the `#` is optional |
+| `leave(field)` | On Enter, or when a field or that channel's slider loses the focus |
+| `choose(color)` | On a swatch |
+| `follow(color)` | When your app's own copy of the color changes. The picker's own color coming back does nothing |
+| `cancel()` | On Escape, or a canceled pointer. It undoes the drag, typing or run of keys that's under way |
+| `accept()`, `revert()` | To make the current color the previous one, or to go back to the previous one |
+
+## What to draw
+| Call | Returns |
+|-|-|
+| `color()`, `previous()` | The current color, and the one that it opened with or last accepted. `colorpicker.hex(color)` writes one for CSS |
+| `marker(control)` | The center of its marker |
+| `gradient(channel)` | The stops of that slider's track. The hue's are also the ring's, as a conic gradient |
+| `pure_hue()`, `corners(triangle)` | The shade area's one colored corner, and where a triangle's corners are. Paint a square from white across to that color, under a gradient from clear down to black |
+| `color_at(control, point)` | A control's color at a point, or none if it isn't there, for painting by pixels |
+| `text(field)`, `text_status(field)` | What the field should show, and whether that's `:valid`, `:incomplete` or `:invalid` |
+| `reading(channel)`, `dragged()` | A channel as a whole number, and the control that's being dragged |
+
+## What's proved
+- Each of the 16,777,216 colors is reported exactly when it's opened with, chosen or typed, and so
+  is a number that's typed in a channel's field. Dropping the spaces and the `#` around the digits
+  is only tested.
+- A field that's being typed in shows just what was typed. Whenever a field's text stands for a
+  color or a reading, it's the current one.
+- Leaving a field, releasing the pointer, pressing on a marker, or sending the picker its own color
+  or text never changes the color.
+- A gray or black that's reached by a swatch, by typing or by a red, green or blue slider has the hue
+  from before, and black has the saturation too. So does the triangle's black corner.
+- The shade area never changes the hue, the ring changes nothing else, and a slider leaves the other
+  two channels of its kind exactly as they were.
+- Moving the pointer never hands a drag to another control, other fingers can't affect it, and going
+  back to where it was pressed gives the same color again.
+- Each key moves a reading by its step, and stops at the ends.
+- Only `accept` changes the previous color, and `revert` restores it with its hue and saturation.
+- No call panics.
+
+## What's only tested
+All of the geometry: which control or marker a press lands on, which value a point picks, that a
+drag rests at the nearest edge, and where markers go. So are the gradients, that HSV follows the
+usual formula, and which earlier color typing takes its hue from, falls back to or is canceled to.
