@@ -55,7 +55,7 @@ a place that isn't finite, panics, so leave a hidden one out of the layout.
 | `type_text(field, text)` | Whenever a field's text changes. Hexadecimal has three or six digits, and the `#` is optional |
 | `leave(field)` | On Enter, or when a field or that channel's slider loses the focus |
 | `choose(color)` | On a swatch |
-| `follow(color)` | When your app's own copy of the color changes. The picker's own color coming back does nothing |
+| `follow(color)` | When your app's own copy of the color changes. During a drag or typing, it refuses a different color and returns false, so use `choose` for one that has to win |
 | `cancel()` | On Escape, or a canceled pointer. It undoes the drag, typing or run of keys that's under way |
 | `accept()`, `revert()` | To make the current color the previous one, or to go back to the previous one |
 

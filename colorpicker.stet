@@ -195,14 +195,25 @@ pub fn Picker.choose(edit self, color: Rgb) {
   @current = color.remembering(@current)
 }
 
-// Follows a color that the app keeps elsewhere. Unlike `choose`, it does nothing if that's the
-// picker's own color coming back, so it's safe to call after every event.
-pub fn Picker.follow(edit self, color: Rgb) {
-  claim @color() == color and remembers(old @current, @current)
+// Follows a color that the app keeps elsewhere, and returns whether the picker now has it. Unlike
+// `choose`, it never interrupts a drag or typing, since the color may be a late echo of one.
+pub fn Picker.follow(edit self, color: Rgb) -> Bool {
+  claim result == (@color() == color) and remembers(old @current, @current)
   claim @accepted == old @accepted
-  claim if color == (old self).color() { identical(self, old self) }
+  claim if (old self).is_held() or color == (old self).color() {
+    identical(self, old self)
+  } else {
+    result
+  }
 
-  if color != @color() { @choose(color) }
+  if color == @color() { return true }
+  if @is_held() { return false }
+  @choose(color)
+  true
+}
+
+fn Picker.is_held(self) -> Bool {
+  @gesture is some(gesture) and gesture.input is :dragging(_) | :typing(_)
 }
 
 // Keys

@@ -49,7 +49,7 @@ pub fn type_and_visit(edit picker: Picker, text: Str, color: Rgb, visits: [Visit
     match visit {
       :leave(field) => picker.leave(field)
       :echo(field) => picker.type_text(field, picker.text(field))
-      :follow => picker.follow(picker.color())
+      :follow => _ = picker.follow(picker.color())
       :release(pointer) => picker.pointer_up(pointer)
       :accept => picker.accept()
     }

@@ -107,7 +107,7 @@ test "an app that echoes every update doesn't disturb the drag" {
   _ = picker.pointer_down(layout, at(50, 50))
   for y in 50..130 {
     picker.pointer_move(at(77.7, F64(y)))
-    picker.follow(picker.color())
+    expect picker.follow(picker.color())
     picker.type_text(:hex, picker.text(:hex))
     for channel in Channel.all {
       picker.type_text(:number(channel), picker.text(:number(channel)))
@@ -154,4 +154,17 @@ test "cancel undoes a drag, and a swatch ends one" {
   picker.choose(rgb(1, 2, 3))
   picker.pointer_move(at(60, 60))
   expect picker.color() == rgb(1, 2, 3)
+}
+
+test "a late echo of the color doesn't interrupt a drag or typing" {
+  var picker = Picker(sky)
+  _ = picker.pointer_down(layout, at(20, 200))
+  expect not picker.follow(sky)
+  picker.pointer_move(at(30, 200))
+  expect picker.color() == rgb(30, 153, 204)
+
+  picker.type_text(:hex, "#12")
+  expect not picker.follow(sky) and picker.text(:hex) == "#12"
+  picker.leave(:hex)
+  expect picker.follow(sky) and picker.color() == sky
 }

@@ -30,10 +30,10 @@ test "reverting to an accepted black brings back its hue and saturation" {
 test "following the app's color only interrupts when it's a different one" {
   var picker = Picker(sky)
   picker.press(:value, :home)
-  picker.follow(picker.color())
+  expect picker.follow(picker.color())
   expect picker.cancel() and picker.color() == sky
 
   picker.press(:value, :home)
-  picker.follow(rgb(1, 2, 3))
+  expect picker.follow(rgb(1, 2, 3))
   expect not picker.cancel() and picker.color() == rgb(1, 2, 3)
 }
