@@ -365,8 +365,3 @@ spec fn Gesture.allows(self, color: Hsv) -> Bool {
     :typing(draft) => is_shown_by(draft.field, draft.text, color)
   }
 }
-
-// Whether this is still the gesture that was under way in `earlier`.
-internal spec fn Picker.continues(self, earlier: Picker) -> Bool {
-  identical(@gesture, earlier.gesture)
-}

@@ -7,13 +7,8 @@ pub fn drag_and_return(edit picker: Picker, layout: Layout, start: Point, path: 
   claim result
 
   if not picker.pointer_down(layout, start) { return true }
-  spec pressed = picker
   before = (picker.color(), picker.reading(:hue), picker.reading(:saturation))
-  for point in path {
-    invariant picker.continues(pressed)
-
-    picker.pointer_move(point)
-  }
+  for point in path { picker.pointer_move(point) }
 
   picker.pointer_move(start)
   before == (picker.color(), picker.reading(:hue), picker.reading(:saturation))
@@ -26,11 +21,7 @@ pub fn drag_in_shade(edit picker: Picker, layout: Layout, start: Point, path: [P
   hue = picker.reading(:hue)
   if not picker.pointer_down(layout, start) { return true }
   if picker.dragged() is not some(:square(_) | :triangle(_)) { return true }
-  for point in path {
-    invariant picker.reading(:hue) == hue and picker.dragged() is some(:square(_) | :triangle(_))
-
-    picker.pointer_move(point)
-  }
+  for point in path { picker.pointer_move(point) }
 
   picker.reading(:hue) == hue
 }
@@ -44,8 +35,6 @@ pub fn type_and_visit(edit picker: Picker, text: Str, color: Rgb, visits: [Visit
 
   picker.type_text(:hex, text)
   for visit in visits {
-    invariant if fields.spells(fields.hex_digits(text), color) { picker.color() == color }
-
     match visit {
       :leave(field) => picker.leave(field)
       :echo(field) => picker.type_text(field, picker.text(field))
