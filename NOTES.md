@@ -33,6 +33,7 @@
 - The ring's marker stays on the middle of its band, and a slider's on its center line.
 - The hue's track is always vivid. Every other track shows the colors that it would pick.
 - A press goes to the nearest marker in reach, and otherwise to the first control listed under it.
+  Of markers that are equally near, the first listed gets it.
 - A drag keeps the shape and place that its control had at the press.
 - A key, typing, a swatch, `accept` or `revert` ends a drag. A second finger or a field losing the
   focus doesn't.

@@ -63,6 +63,8 @@ pub fn toward(from: Point, degrees: F64, length: F64) -> Point {
   at(from.x + length * angle.sin(), from.y - length * angle.cos())
 }
 
+fn direction(from: Point, to: Point) -> F64 { (to.x - from.x).atan2(from.y - to.y).to_degrees() }
+
 fn blend(a: Point, b: Point, share: F64) -> Point {
   at(a.x * (1.0 - share) + b.x * share, a.y * (1.0 - share) + b.y * share)
 }
@@ -71,9 +73,8 @@ fn blend(a: Point, b: Point, share: F64) -> Point {
 fn outline(control: Control, shade: Shade) -> List<Point> {
   match control {
     :slider(Slider { from, to, thickness, .. }) => {
-      degrees = (to.x - from.x).atan2(from.y - to.y).to_degrees()
       sides = [(from, -90.0), (to, -90.0), (to, 90.0), (from, 90.0)]
-      sides.map(((end, turn)) => toward(end, degrees + turn, thickness / 2.0))
+      sides.map(((end, turn)) => toward(end, direction(from, to) + turn, thickness / 2.0))
     }
     :square(Square { top_left, width, height }) => {
       (right, bottom) = (top_left.x + width, top_left.y + height)
@@ -102,6 +103,27 @@ pub fn depth(control: Control, shade: Shade, point: Point) -> F64 {
   depths = edges(control, shade)
     .map(((a, b)) => ((b.x - a.x) * (point.y - a.y) - (b.y - a.y) * (point.x - a.x)) / gap(a, b))
   depths.min() else panic("a control has edges")
+}
+
+// Points that are a hair inside each edge of the control, and a hair outside it.
+pub fn beside_edges(control: Control, shade: Shade) -> List<Point> {
+  var points = List<Point>()
+  for hair in [-1e-5, 1e-5] {
+    if control is :ring(ring) {
+      for degrees in 10..360 by 50 {
+        points.push(toward(ring.center, F64(degrees), ring.inner_radius + hair))
+        points.push(toward(ring.center, F64(degrees), ring.outer_radius + hair))
+      }
+    } else {
+      for (a, b) in edges(control, shade) {
+        for share in [0.013, 0.457, 0.987] {
+          points.push(toward(blend(a, b, share), direction(a, b) + 90.0, hair))
+        }
+      }
+    }
+  }
+
+  points
 }
 
 // A point that's well inside the control, and that no shade's marker is exactly on.
