@@ -35,7 +35,33 @@ pub data Hit { control: Control, is_on_marker: Bool }
 
 // Markers come first, since they're drawn on top and may hang over an edge.
 pub fn hit(layout: Layout, color: Hsv, point: Point) -> Hit? {
-  claim if result is some(found) { layout.controls.has(found.control) }
+  spec controls = layout.controls
+  spec is_in_reach = any control in controls {
+    marker_distance(control, color, point) <= layout.marker_radius
+  }
+
+  claim if result is some(found) { controls.has(found.control) }
+  claim (result is some(found) and found.is_on_marker) == is_in_reach
+  claim if result is none {
+    not any control in controls { covers(control, color, point) }
+  }
+
+  // A marker that's grabbed is in reach, and no other is nearer.
+  claim if result is some(found) and found.is_on_marker {
+    marker_distance(found.control, color, point) <= layout.marker_radius
+      and not any other in controls {
+        marker_distance(other, color, point) < marker_distance(found.control, color, point)
+      }
+  }
+
+  // Any other press is on its control, and on none that's listed before it.
+  claim if result is some(found) and not found.is_on_marker {
+    any at, control in controls {
+      identical(control, found.control)
+        and covers(control, color, point)
+        and not any earlier in controls[..at] { covers(earlier, color, point) }
+    }
+  }
 
   nearest = try layout.controls.min_by(control => distance(marker(control, color), point))
   if distance(marker(nearest, color), point) <= layout.marker_radius {
@@ -122,6 +148,10 @@ pub fn fraction(level: Level) -> F64 { F64(level) / F64(full) }
 
 // A fraction that's past either end rests at that end.
 fn nearest_level(fraction: F64) -> Level { (fraction * F64(full)).round().to_int_clamped(0, full) }
+
+spec fn marker_distance(control: Control, color: Hsv, point: Point) -> F64 {
+  distance(marker(control, color), point)
+}
 
 // A control has changed nothing but what it's for.
 pub spec fn stays_with(control: Control, before: Hsv, after: Hsv) -> Bool {
