@@ -1,4 +1,7 @@
 // The controls that can be dragged: which color a point picks, and where a color's marker goes.
+
+part proofs/square
+
 import ./channels { Channel, only_moves }
 import ./color { Hsv, Level, Rgb, full }
 import ./geometry { Point, around, between, distance, fraction_along, turn_toward }
@@ -73,6 +76,11 @@ pub fn hit(layout: Layout, color: Hsv, point: Point) -> Hit? {
 }
 
 pub fn covers(control: Control, color: Hsv, point: Point) -> Bool {
+  // The square reaches to its edges and no further, give or take rounding.
+  claim if control is :square(square) and is_ordinary(square, point) {
+    if result { is_within(square, point, 1e-6) } else { not is_within(square, point, -1e-6) }
+  }
+
   match control {
     :slider(slider) => {
       along = fraction_along(slider.from, slider.to, point)
@@ -108,6 +116,14 @@ pub fn marker(control: Control, color: Hsv) -> Point {
 // Returns the color whose marker is as near to the point as this control allows.
 pub fn pick(control: Control, color: Hsv, point: Point) -> Hsv {
   claim stays_with(control, color, result)
+  claim if control is :square(square) and is_ordinary(square, point) {
+    rests_nearest(square, point, marker(control, result))
+  } by {
+    if control is :square(square) {
+      rests_across(square.top_left.x, square.width, point.x)
+      rests_upward(square.top_left.y, square.height, point.y)
+    }
+  }
 
   match control {
     :slider(slider) => {
@@ -163,4 +179,31 @@ pub spec fn stays_with(control: Control, before: Hsv, after: Hsv) -> Bool {
       and (after.rgb() != Rgb { red: 0, green: 0, blue: 0 }
         or after.saturation == before.saturation)
   }
+}
+
+// The sizes for which the square's geometry is proved. Rounding grows with them, so there are
+// limits.
+pub spec fn is_ordinary(square: Square, point: Point) -> Bool {
+  square.top_left.x.abs() <= 1e6
+    and square.top_left.y.abs() <= 1e6
+    and 1e-3 <= square.width <= 1e6
+    and 1e-3 <= square.height <= 1e6
+    and point.x.abs() <= 1e9
+    and point.y.abs() <= 1e9
+}
+
+spec fn is_within(square: Square, point: Point, margin: F64) -> Bool {
+  square.top_left.x - margin <= point.x <= square.top_left.x + square.width + margin
+    and square.top_left.y - margin <= point.y <= square.top_left.y + square.height + margin
+}
+
+// A marker is at the square's nearest point to the pointer, to within 1 in 50,000 of each side.
+// Rounding to a level accounts for 1 in 61,200.
+pub spec fn rests_nearest(square: Square, pointer: Point, marker: Point) -> Bool {
+  is_nearest_on_side(square.top_left.x, square.width, pointer.x, marker.x)
+    and is_nearest_on_side(square.top_left.y, square.height, pointer.y, marker.y)
+}
+
+spec fn is_nearest_on_side(start: F64, length: F64, pointer: F64, marker: F64) -> Bool {
+  (marker - pointer.clamp(start, start + length)).abs() <= length / 50_000.0
 }

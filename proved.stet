@@ -1,6 +1,8 @@
 // Laws about several calls in a row, in terms of what an app can see. Users can't import this.
-import ./colorpicker { Field, Layout, Picker, Point, Rgb }
+import ./colorpicker { Field, Layout, Picker, Point, Rgb, Square }
+import ./controls { is_ordinary, rests_nearest }
 import ./fields
+import ./geometry { distance }
 
 // However a drag wanders, it stays with its control, and is as it began once the pointer is back.
 pub fn drag_and_return(edit picker: Picker, layout: Layout, start: Point, path: [Point]) -> Bool {
@@ -24,6 +26,34 @@ pub fn drag_in_shade(edit picker: Picker, layout: Layout, start: Point, path: [P
   for point in path { picker.pointer_move(point) }
 
   picker.reading(:hue) == hue
+}
+
+// Wherever a drag on the square has been, the marker is at the square's nearest point to where it
+// is now. A marker that the press took hold of keeps its offset from the pointer.
+pub fn drag_in_square(
+  edit picker: Picker,
+  layout: Layout,
+  start: Point,
+  path: [Point],
+  end: Point,
+) -> Square? {
+  claim if result is some(square) and end.is_finite() and end != start {
+    first = (old picker).marker(:square(square))
+    aim = if distance(first, start) <= layout.marker_radius {
+      Point { x: first.x + (end.x - start.x), y: first.y + (end.y - start.y) }
+    } else {
+      end
+    }
+
+    if is_ordinary(square, aim) { rests_nearest(square, aim, picker.marker(:square(square))) }
+  }
+
+  if not picker.pointer_down(layout, start) { return none }
+  :square(square) = try picker.dragged() else return none
+  for point in path { picker.pointer_move(point) }
+
+  picker.pointer_move(end)
+  square
 }
 
 // What happens as someone moves among the controls without using one.
