@@ -36,5 +36,7 @@
   Of markers that are equally near, the first listed gets it.
 - A drag keeps the shape and place that its control had at the press.
 - A key, typing, a swatch, `accept` or `revert` ends a drag. A second finger or a field losing the
-  focus doesn't.
+  focus doesn't. Another press by the same finger does, wherever it is, since its release was lost.
+- Typing ends when its own field is left, and a run of keys when its own channel is. Using another
+  control ends them too, but a press that hits no control doesn't.
 - A pointer position that isn't finite is ignored.

@@ -115,11 +115,16 @@ pub fn hex(color: Rgb) -> Text { fields.hex_text(color) }
 // apart, and while one of them is dragging, the others are ignored.
 pub fn Picker.pointer_down(edit self, layout: Layout, point: Point, pointer: Int = 0) -> Bool {
   spec is_busy = (old self).drag() is some(drag) and drag.pointer != pointer
+  spec was_dragging = (old self).drag() is some(drag) and drag.pointer == pointer
   spec target = controls.hit(layout, old @current, point)
 
   claim result == (not is_busy and point.is_finite() and target is not none)
-  claim if is_busy { identical(self, old self) }
-  claim if not result { @current == old @current }
+  claim if not result and not was_dragging { identical(self, old self) }
+  claim if not result and was_dragging { @current == old @current and @gesture is none }
+  claim if result {
+    @drag()?.pointer == pointer and @gesture?.start == old @current
+  }
+
   claim if result and target is some(hit) {
     identical(@dragged(), some(hit.control))
       and stays_with(hit.control, old @current, @current)
@@ -203,7 +208,7 @@ pub fn Picker.follow(edit self, color: Rgb) -> Bool {
   claim if (old self).is_held() or color == (old self).color() {
     identical(self, old self)
   } else {
-    result
+    result and @gesture is none
   }
 
   if color == @color() { return true }
@@ -213,6 +218,9 @@ pub fn Picker.follow(edit self, color: Rgb) -> Bool {
 }
 
 fn Picker.is_held(self) -> Bool {
+  claim result == (@dragged() is not none or any field: Field { @draft(field) is not none })
+
+  prove if @gesture?.input is some(:typing(draft)) { @draft(draft.field) is not none }
   @gesture is some(gesture) and gesture.input is :dragging(_) | :typing(_)
 }
 
@@ -289,8 +297,12 @@ pub fn Picker.type_text(edit self, field: Field, text: Str) {
 // For a channel's field, this also ends a run of its keys. It doesn't end a drag, since a field
 // loses the focus just after the press that begins one.
 pub fn Picker.leave(edit self, field: Field) {
+  spec was_typing = (old self).draft(field) is not none
+  spec was_keying = (old @gesture)?.input is some(:keys(channel)) and field == :number(channel)
+
   claim @current == old @current and @accepted == old @accepted
   claim @draft(field) is none and identical(@drag(), (old self).drag())
+  claim if was_typing or was_keying { @gesture is none } else { identical(self, old self) }
 
   gesture = @gesture else return
   is_over = match gesture.input {

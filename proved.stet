@@ -74,3 +74,74 @@ pub fn type_and_visit(edit picker: Picker, text: Str, color: Rgb, visits: [Visit
     }
   }
 }
+
+// What can reach the picker while someone is busy with one control, without their meaning it to.
+pub type Distraction =
+  | press(Point, Int)
+  | move(Point, Int)
+  | release(Int)
+  | leave(Field)
+  | echo(Field)
+  | follow(Rgb)
+
+// Returns whether it began a drag.
+fn distract(edit picker: Picker, layout: Layout, distraction: Distraction) -> Bool {
+  match distraction {
+    :press(point, pointer) => return picker.pointer_down(layout, point, pointer)
+    :move(point, pointer) => picker.pointer_move(point, pointer)
+    :release(pointer) => picker.pointer_up(pointer)
+    :leave(field) => picker.leave(field)
+    :echo(field) => picker.type_text(field, picker.text(field))
+    :follow(color) => _ = picker.follow(color)
+  }
+
+  false
+}
+
+// Half-typed text lasts until its own field is left, or a press lands on a control.
+pub fn type_and_be_distracted(
+  edit picker: Picker,
+  layout: Layout,
+  field: Field,
+  text: Str,
+  distractions: [Distraction],
+) -> Bool {
+  claim result
+
+  if text == picker.text(field) { return true }
+  picker.type_text(field, text)
+  color = picker.color()
+  spec typed = picker
+  for distraction in distractions {
+    invariant identical(picker, typed)
+
+    if distraction is :leave(left) and left == field { return true }
+    if distract(edit picker, layout, distraction) { return true }
+  }
+
+  picker.text(field) == text and picker.color() == color
+}
+
+// Only its own finger moves or ends a drag.
+pub fn drag_and_be_distracted(
+  edit picker: Picker,
+  layout: Layout,
+  start: Point,
+  finger: Int,
+  distractions: [Distraction],
+) -> ProofOnly<Bool> {
+  claim result
+
+  if not picker.pointer_down(layout, start, finger) { return proof_only(true) }
+  spec pressed = picker
+  for distraction in distractions {
+    if distraction is :press(_, pointer) | :move(_, pointer) | :release(pointer)
+        and pointer == finger {
+      continue
+    }
+
+    _ = distract(edit picker, layout, distraction)
+  }
+
+  proof_only(identical(picker, pressed))
+}

@@ -134,6 +134,13 @@ test "a new press ends a drag whose release was lost" {
   expect picker.pointer_down(layout, at(40, 220)) and picker.color() == rgb(20, 40, 204)
 }
 
+test "a new press ends that drag even if it hits no control" {
+  var picker = Picker(sky)
+  _ = picker.pointer_down(layout, at(20, 200))
+  expect not picker.pointer_down(layout, each(at(300, 50), at(F64.nan(), 50)))
+  expect picker.dragged() is none and picker.color() == rgb(20, 153, 204)
+}
+
 test "a point that isn't finite is ignored" {
   nowhere = each(at(F64.nan(), 50), at(50, F64.infinity()))
   var picker = Picker(sky)

@@ -1,5 +1,5 @@
 import colorpicker { Channel, Field, Picker }
-import ./helpers { hsv_readings, rgb, sky }
+import ./helpers { at, hsv_readings, layout, rgb, sky }
 
 // Replaces a field's text, a key at a time.
 fn type_slowly(edit picker: Picker, field: Field, text: Str) {
@@ -126,4 +126,20 @@ test "a number field says whether its text can be used" {
   expect picker.text_status(:number(:hue)) == :valid
   picker.type_text(:number(:hue), "")
   expect picker.text_status(:number(:hue)) == :incomplete and picker.color() == sky
+}
+
+test "a press that hits no control leaves half-typed text alone" {
+  var picker = Picker(sky)
+  picker.type_text(:hex, "#12")
+  expect not picker.pointer_down(layout, each(at(300, 50), at(F64.nan(), 50)))
+  picker.pointer_up()
+  expect picker.text(:hex) == "#12"
+}
+
+test "leaving another field doesn't end a channel's run of keys" {
+  var picker = Picker(sky)
+  picker.press(:red, :increase)
+  picker.leave(each(Field.hex, :number(:green), :number(:hue)))
+  picker.press(:red, :increase)
+  expect picker.cancel() and picker.color() == sky
 }
