@@ -239,6 +239,12 @@ pub fn Picker.press(edit self, channel: Channel, key: SliderKey) {
     :end => channel.maximum
   }
 
+  // A step keeps the fraction that the reading rounds away, unless it's stopped by an end.
+  claim if key is not :home | :end and 0 < @reading(channel) < channel.maximum {
+    channels.level(@current, channel) - channels.level(old @current, channel)
+      == (@reading(channel) - before) * channels.unit(channel)
+  }
+
   claim every other: Channel {
     if other != channel and other.is_rgb == channel.is_rgb {
       channels.level(@current, other) == channels.level(old @current, other)
@@ -374,6 +380,15 @@ spec fn Gesture.allows(self, color: Hsv) -> Bool {
   match @input {
     :dragging(drag) => stays_with(drag.control, @start, color)
     :keys(channel) => only_moves(channel, @start, color)
+      and color == channels.with_level(@start, channel, channels.level(color, channel))
     :typing(draft) => is_shown_by(draft.field, draft.text, color)
   }
+}
+
+// For the laws in proved.stet: a run of keys on this channel began at the color of `first`.
+internal spec fn Picker.is_keying_from(self, first: Picker, channel: Channel) -> Bool {
+  @gesture is some(gesture)
+    and gesture.start == first.current
+    and gesture.input is :keys(pressed)
+    and pressed == channel
 }

@@ -1,5 +1,5 @@
 // Laws about several calls in a row, in terms of what an app can see. Users can't import this.
-import ./colorpicker { Field, Layout, Picker, Point, Rgb, Square }
+import ./colorpicker { Channel, Field, Layout, Picker, Point, Rgb, SliderKey, Square }
 import ./controls { is_ordinary, rests_nearest }
 import ./fields
 import ./geometry { distance }
@@ -144,4 +144,60 @@ pub fn drag_and_be_distracted(
   }
 
   proof_only(identical(picker, pressed))
+}
+
+// The color, with the readings that it alone doesn't settle.
+data Look { color: Rgb, hue: Int, saturation: Int, value: Int }
+
+fn look(picker: Picker) -> Look {
+  Look {
+    color: picker.color(),
+    hue: picker.reading(:hue),
+    saturation: picker.reading(:saturation),
+    value: picker.reading(:value),
+  }
+}
+
+// A key is undone by its opposite, unless it reached the end of its slider.
+pub fn step_and_return(edit picker: Picker, channel: Channel, key: SliderKey) -> Bool {
+  claim result
+
+  opposite: SliderKey = match key {
+    :increase => :decrease
+    :decrease => :increase
+    :page_up => :page_down
+    :page_down => :page_up
+    :home | :end => return true
+  }
+
+  before = look(picker)
+  picker.press(channel, key)
+  if picker.reading(channel) == 0 or picker.reading(channel) == channel.maximum { return true }
+  picker.press(channel, opposite)
+  look(picker) == before
+}
+
+// A gray has the hue that it had before, and black has the saturation too.
+fn Look.remembers(self, before: Look) -> Bool {
+  is_gray = @color.red == @color.green and @color.green == @color.blue
+  is_black = is_gray and @color.red == 0
+  (not is_gray or @hue == before.hue) and (not is_black or @saturation == before.saturation)
+}
+
+// Whichever colors a run of keys on red, green or blue passes, a gray has the hue that the run
+// began with. On any channel, Escape undoes the whole run.
+pub fn press_and_cancel(edit picker: Picker, channel: Channel, keys: [SliderKey]) -> Bool {
+  claim result
+
+  if keys.is_empty() { return true }
+  picker.leave(:number(channel))
+  first = copy picker
+  for at, key in keys {
+    invariant if at == 0 { identical(picker, first) } else { picker.is_keying_from(first, channel) }
+
+    picker.press(channel, key)
+  }
+
+  if channel.is_rgb and not look(picker).remembers(look(first)) { return false }
+  picker.cancel() and look(picker) == look(first)
 }

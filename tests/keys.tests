@@ -61,3 +61,14 @@ test "cancel undoes the run of keys on the latest slider" {
   expect picker.cancel() and picker.color() == rgb(0, 153, 204)
   expect not picker.cancel()
 }
+
+test "a step up and a step down give a typed color back" {
+  // Its hue, saturation and value are about 28.1, 85.1 and 89.4.
+  var picker = Picker(sky)
+  picker.type_text(:hex, "#e47d22")
+  channel = each(Channel.all)
+  (there, back) = each((SliderKey.increase, SliderKey.decrease), (:page_down, :page_up))
+  picker.press(channel, there)
+  picker.press(channel, back)
+  expect picker.text(:hex) == "#e47d22"
+}
