@@ -381,7 +381,18 @@ spec fn Gesture.allows(self, color: Hsv) -> Bool {
     :dragging(drag) => stays_with(drag.control, @start, color)
     :keys(channel) => only_moves(channel, @start, color)
       and color == channels.with_level(@start, channel, channels.level(color, channel))
-    :typing(draft) => is_shown_by(draft.field, draft.text, color)
+    :typing(draft) => is_shown_by(draft.field, draft.text, color) and draft.allows(color)
+  }
+}
+
+// The color is the settled one, unless the text is a shorthand or a number, which only move it as
+// far as they have to.
+spec fn Draft.allows(self, color: Hsv) -> Bool {
+  match @field {
+    :hex => remembers(@settled, color)
+      and (fields.read_hex(fields.hex_digits(@text)) is :shorthand(_) or color == @settled)
+    :number(channel) => only_moves(channel, @settled, color)
+      and (fields.read_number(@text, channel) is :number(_) or color == @settled)
   }
 }
 
@@ -391,4 +402,10 @@ internal spec fn Picker.is_keying_from(self, first: Picker, channel: Channel) ->
     and gesture.start == first.current
     and gesture.input is :keys(pressed)
     and pressed == channel
+}
+
+// For those laws too: typing in this field began at the color of `first`, and has settled on that
+// of `settled`.
+internal spec fn Picker.is_typing_from(self, first: Picker, settled: Picker, field: Field) -> Bool {
+  @gesture?.start == first.current and @draft(field)?.settled == settled.current
 }

@@ -201,3 +201,49 @@ pub fn press_and_cancel(edit picker: Picker, channel: Channel, keys: [SliderKey]
   if channel.is_rgb and not look(picker).remembers(look(first)) { return false }
   picker.cancel() and look(picker) == look(first)
 }
+
+// A color that's typed a character at a time is reported exactly. If it's a gray, it has the hue
+// from before the typing, whatever its first three digits stood for.
+pub fn type_slowly(edit picker: Picker, text: Str, color: Rgb) -> Bool {
+  claim if fields.spells(text.trim_prefix("#").bytes, color) { result }
+
+  picker.leave(:hex)
+  first = copy picker
+  for size in 0..text.size {
+    invariant if text.trim_prefix("#").size <= 6 {
+      identical(picker, first) or picker.is_typing_from(first, first, :hex)
+    }
+
+    picker.type_text(:hex, text.first_bytes(size))
+  }
+
+  picker.type_text(:hex, text)
+  picker.color() == color and look(picker).remembers(look(first))
+}
+
+// However a field's text is edited, the color works from the last one that was typed with six
+// digits, or else from the one before the typing. Escape undoes all of it.
+pub fn edit_and_cancel(edit picker: Picker, field: Field, texts: [Text]) -> Bool {
+  claim result
+
+  picker.leave(field)
+  first = copy picker
+  var settled = copy picker, has_typed = false
+  for text in texts {
+    invariant if has_typed {
+      picker.is_typing_from(first, settled, field)
+    } else {
+      identical(picker, first) and identical(settled, first)
+    }
+
+    if text != picker.text(field) { has_typed = true }
+    picker.type_text(field, text)
+    if picker.text_status(field) != :valid and look(picker) != look(settled) { return false }
+
+    is_rgb = field is not :number(channel) or channel.is_rgb
+    if is_rgb and not look(picker).remembers(look(settled)) { return false }
+    if field == :hex and fields.read_hex(fields.hex_digits(text)) is :color(_) { settled = picker }
+  }
+
+  not has_typed or (picker.cancel() and look(picker) == look(first))
+}
