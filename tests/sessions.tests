@@ -22,6 +22,9 @@ type Step =
   | type_number(Channel, u8)
   | leave(Field)
   | choose(Swatch)
+  | follow(Swatch)
+  | echo_color
+  | echo_text(Field)
   | cancel
   | accept
   | revert
@@ -55,6 +58,9 @@ fn play(edit picker: Picker, step: Step) {
     :type_number(channel, number) => picker.type_text(:number(channel), "{number}")
     :leave(field) => picker.leave(field)
     :choose(swatch) => picker.choose(swatch.color())
+    :follow(swatch) => _ = picker.follow(swatch.color())
+    :echo_color => expect picker.follow(picker.color())
+    :echo_text(field) => picker.type_text(field, picker.text(field))
     :cancel => _ = picker.cancel()
     :accept => picker.accept()
     :revert => picker.revert()
@@ -68,7 +74,9 @@ fn after(first: Swatch, steps: [Step]) -> Picker {
 }
 
 // Everything about the color that can be seen, including what only the markers show.
-fn look(picker: Picker) -> (Rgb, (Int, Int, Int), List<Point>) {
+type Look = (Rgb, (Int, Int, Int), List<Point>)
+
+fn look(picker: Picker) -> Look {
   (picker.color(), hsv_readings(picker), layout.controls.map(control => picker.marker(control)))
 }
 
@@ -80,7 +88,7 @@ test "each step changes only what it should" (first: Swatch, steps: List<Step>) 
     play(edit picker, step)
     match step {
       :move(_, _) => expect picker.dragged() == dragged
-      :up(_) | :leave(_) => expect look(picker) == before
+      :up(_) | :leave(_) | :echo_color | :echo_text(_) => expect look(picker) == before
       :type_hex(swatch, 7) | :choose(swatch) => expect picker.color() == swatch.color()
       :type_number(channel, number) if number <= channel.maximum =>
         expect picker.reading(channel) == number
@@ -90,6 +98,107 @@ test "each step changes only what it should" (first: Swatch, steps: List<Step>) 
     }
 
     expect picker.previous() == accepted.0
+  }
+}
+
+// What the user is in the middle of, and how the picker looked when that began.
+type Activity = idle | dragging(Finger) | keying(Channel) | typing(Field, Text)
+data Model { activity: Activity, start: Look }
+
+fn Model.begin(edit self, activity: Activity, picker: Picker) {
+  is_same = match (@activity, activity) {
+    (:keying(a), :keying(b)) => a == b
+    (:typing(a, _), :typing(b, _)) => a == b
+    else => false
+  }
+
+  if not is_same { @start = look(picker) }
+  @activity = activity
+}
+
+fn Model.type_text(edit self, field: Field, text: Str, picker: Picker) {
+  if text != picker.text(field) { @begin(:typing(field, text), picker) }
+}
+
+fn Model.is_held(self) -> Bool { @activity is :dragging(_) | :typing(_, _) }
+
+// Takes a step by the rules in NOTES.md. The picker hasn't taken it yet.
+fn Model.play(edit self, step: Step, picker: Picker) {
+  match step {
+    :down(spot, finger) => {
+      if @activity is :dragging(other) and other != finger { return }
+      if @activity == :dragging(finger) { @activity = :idle }
+      if is_on_control(picker, spot.point(picker)) { @begin(:dragging(finger), picker) }
+    }
+    :up(finger) => if @activity == :dragging(finger) { @activity = :idle }
+    :press(channel, _) => @begin(:keying(channel), picker)
+    :type_hex(swatch, size) => @type_text(:hex, hex(swatch.color())[..size], picker)
+    :type_number(channel, number) => @type_text(:number(channel), "{number}", picker)
+    :leave(field) => match @activity {
+      :keying(channel) if field == :number(channel) => @activity = :idle
+      :typing(typed, _) if field == typed => @activity = :idle
+      else => {}
+    }
+    :follow(swatch) => if not @is_held() and swatch.color() != picker.color() { @activity = :idle }
+    :choose(_) | :cancel | :accept | :revert => @activity = :idle
+    :move(_, _) | :echo_color | :echo_text(_) => {}
+  }
+}
+
+fn is_on_control(picker: Picker, point: Point) -> Bool {
+  layout.controls.any(
+    control => picker.color_at(control, point) is not none
+      or is_near(picker.marker(control), point, layout.marker_radius)
+  )
+}
+
+// What a field shows when it isn't being typed in.
+fn tidy_text(picker: Picker, field: Field) -> Text {
+  if field is :number(channel) { "{picker.reading(channel)}" } else { hex(picker.color()) }
+}
+
+const fields: List<Field> = [Field.hex] + Channel.all.map(channel => Field.number(channel))
+
+test "a drag, typing or a run of keys lasts just as long as it should" (
+  first: Swatch,
+  steps: List<Step>,
+) {
+  var picker = Picker(first.color())
+  var model = Model { activity: :idle, start: look(picker) }
+  for step in steps {
+    model.play(step, picker)
+    play(edit picker, step)
+    expect (picker.dragged() is not none) == (model.activity is :dragging(_))
+    for field in fields {
+      if model.activity is :typing(typed, text) and typed == field {
+        expect picker.text(field) == text
+      } else {
+        expect picker.text(field) == tidy_text(picker, field)
+      }
+    }
+
+    var canceled = copy picker
+    expect canceled.cancel() == (model.activity != :idle)
+    expect look(canceled) == if model.activity == :idle { look(picker) } else { model.start }
+  }
+}
+
+test "follow acts as a swatch, except during a drag or typing" (
+  first: Swatch,
+  steps: List<Step>,
+  sent: Swatch,
+) {
+  var picker = Picker(first.color())
+  var model = Model { activity: :idle, start: look(picker) }
+  for step in steps {
+    model.play(step, picker)
+    play(edit picker, step)
+
+    var followed = copy picker, expected = copy picker
+    if not model.is_held() { expected.choose(sent.color()) }
+    expect followed.follow(sent.color()) == (expected.color() == sent.color())
+    expect look(followed) == look(expected) and followed.dragged() == picker.dragged()
+    expect fields.all(field => followed.text(field) == expected.text(field))
   }
 }
 
@@ -128,7 +237,7 @@ test "clicking every marker in turn changes nothing" (first: Swatch, steps: List
   }
 }
 
-// Where the marker belongs, worked out for the test layout. wheel.tests covers the triangle.
+// Where the marker belongs, worked out for the test layout. resting.tests covers other layouts.
 fn resting_place(control: Control, pointer: Point) -> Point? {
   match control {
     :square(_) => at(pointer.x.clamp(10, 210), pointer.y.clamp(20, 120))
