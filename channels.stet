@@ -29,6 +29,9 @@ pub fn level(color: Hsv, channel: Channel) -> Level {
 }
 
 pub fn reading(color: Hsv, channel: Channel) -> Int {
+  // It's the nearest whole number.
+  claim 2 * (result * full - level(color, channel) * channel.maximum).abs() <= full
+
   nearest_reading(level(color, channel), channel)
 }
 

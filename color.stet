@@ -36,6 +36,10 @@ internal fn Rgb.remembering(self, memory: Hsv) -> Hsv {
   claim if memory.rgb() == self { result == memory }
   claim if @is_gray() { result.hue == memory.hue }
   claim if @is_black() { result.saturation == memory.saturation }
+  claim if Hsv { ..@hsv(), hue: memory.hue }.rgb() == self { result.hue == memory.hue }
+  claim if Hsv { ..memory, value: @hsv().value }.rgb() == self {
+    result.hue == memory.hue and result.saturation == memory.saturation
+  }
 
   fresh = @hsv()
   same_tint = Hsv { ..memory, value: fresh.value }

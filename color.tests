@@ -51,6 +51,24 @@ test "each channel is the nearest byte to the textbook's" (saturation: Level, va
   }
 }
 
+test "a color's hue and saturation are the nearest levels to the textbook's" (color: Rgb) {
+  (red, green, blue) = (F64(color.red), F64(color.green), F64(color.blue))
+  high = max(red, max(green, blue))
+  chroma = high - min(red, min(green, blue))
+  if chroma == 0.0 { return }
+
+  sector = if high == red {
+    ((green - blue) / chroma).floor_mod(6.0)
+  } else if high == green {
+    2.0 + (blue - red) / chroma
+  } else {
+    4.0 + (red - green) / chroma
+  }
+
+  expect F64(color.hsv().hue).is_near(sector * F64(sixth), 0.500001)
+  expect F64(color.hsv().saturation).is_near(chroma / high * F64(full), 0.500001)
+}
+
 test "a color comes back exactly, whatever is remembered" (color: Rgb, memory: Hsv) {
   expect color.remembering(memory).rgb() == color
 }

@@ -63,6 +63,12 @@ pub fn read_number(text: Str, channel: Channel) -> NumberEntry {
 }
 
 pub fn status(field: Field, text: Str) -> TextStatus {
+  claim (result == :valid) == match field {
+    :hex => are_hex(hex_digits(text)) and hex_digits(text).size is 3 | 6
+    :number(channel) =>
+      unicode.trim(text).bytes.parse_digits(10) is some(number) and number <= channel.maximum
+  }
+
   match field {
     :hex => match read_hex(hex_digits(text)) {
       :color(_) | :shorthand(_) => :valid
