@@ -47,6 +47,7 @@ type Draft { field: Field, text: Text, settled: Hsv }
 
 pub type Picker { current: Hsv, accepted: Hsv, gesture: Gesture? }
   claim if @gesture is some(gesture) { gesture.allows(@current) }
+  claim every pub method except [accept] { @accepted == old @accepted }
 
 // Opens a picker on a color, which is also its previous color.
 pub fn Picker.new(color: Rgb) -> Picker {
@@ -131,8 +132,6 @@ pub fn Picker.pointer_down(edit self, layout: Layout, point: Point, pointer: Int
       and (not hit.is_on_marker or @current == old @current)
   }
 
-  claim @accepted == old @accepted
-
   // If this pointer is still dragging, its release was never reported.
   @pointer_up(pointer)
   if @drag() is not none or not point.is_finite() { return false }
@@ -147,7 +146,7 @@ pub fn Picker.pointer_down(edit self, layout: Layout, point: Point, pointer: Int
 // Moves the control where this pointer's drag began, wherever the pointer is now. A point that
 // isn't finite, as from scaling by a hidden element's width, is nowhere and moves nothing.
 pub fn Picker.pointer_move(edit self, point: Point, pointer: Int = 0) {
-  claim identical(@gesture, old @gesture) and @accepted == old @accepted
+  claim identical(@gesture, old @gesture)
   claim if @drag() is some(drag) and drag.pointer == pointer and point.is_finite() {
     @gesture is some(gesture) and @current == drag.color_at(gesture.start, point)
   } else {
@@ -161,7 +160,7 @@ pub fn Picker.pointer_move(edit self, point: Point, pointer: Int = 0) {
 }
 
 pub fn Picker.pointer_up(edit self, pointer: Int = 0) {
-  claim @current == old @current and @accepted == old @accepted
+  claim @current == old @current
   claim if (old self).drag() is some(drag) and drag.pointer == pointer {
     @gesture is none
   } else {
@@ -194,7 +193,7 @@ fn Drag.color_at(self, start: Hsv, point: Point) -> Hsv {
 // Takes a swatch's color.
 pub fn Picker.choose(edit self, color: Rgb) {
   claim @color() == color and remembers(old @current, @current)
-  claim @accepted == old @accepted and @gesture is none
+  claim @gesture is none
 
   @gesture = none
   @current = color.remembering(@current)
@@ -204,7 +203,6 @@ pub fn Picker.choose(edit self, color: Rgb) {
 // `choose`, it never interrupts a drag or typing, since the color may be a late echo of one.
 pub fn Picker.follow(edit self, color: Rgb) -> Bool {
   claim result == (@color() == color) and remembers(old @current, @current)
-  claim @accepted == old @accepted
   claim if (old self).is_held() or color == (old self).color() {
     identical(self, old self)
   } else {
@@ -252,7 +250,6 @@ pub fn Picker.press(edit self, channel: Channel, key: SliderKey) {
   }
 
   claim only_moves(channel, (old self).start_of_keys(channel), @current)
-  claim @accepted == old @accepted
 
   start = @start_of_keys(channel)
   level = channels.after_key(channels.level(@current, channel), channel, key)
@@ -283,7 +280,6 @@ pub fn Picker.type_text(edit self, field: Field, text: Str) {
   claim if is_new and field is :hex { remembers(settled, @current) }
   claim if is_new and field is :number(channel) { only_moves(channel, settled, @current) }
   claim if is_new and fields.status(field, text) != :valid { @current == settled }
-  claim @accepted == old @accepted
 
   if text == @text(field) { return }
 
@@ -306,7 +302,7 @@ pub fn Picker.leave(edit self, field: Field) {
   spec was_typing = (old self).draft(field) is not none
   spec was_keying = (old @gesture)?.input is some(:keys(channel)) and field == :number(channel)
 
-  claim @current == old @current and @accepted == old @accepted
+  claim @current == old @current
   claim @draft(field) is none and identical(@drag(), (old self).drag())
   claim if was_typing or was_keying { @gesture is none } else { identical(self, old self) }
 
@@ -352,7 +348,7 @@ fn Draft.read(edit self) -> Hsv {
 pub fn Picker.cancel(edit self) -> Bool {
   claim result == (old @gesture is not none)
   claim @current == if old @gesture is some(gesture) { gesture.start } else { old @current }
-  claim @accepted == old @accepted and @gesture is none
+  claim @gesture is none
 
   gesture = @gesture.take() else return false
   @current = gesture.start
@@ -369,7 +365,7 @@ pub fn Picker.accept(edit self) {
 
 // Goes back to the previous color, with the hue and saturation that it had.
 pub fn Picker.revert(edit self) {
-  claim @accepted == old @accepted and @current == @accepted and @gesture is none
+  claim @current == @accepted and @gesture is none
 
   @gesture = none
   @current = @accepted
