@@ -218,7 +218,6 @@ pub fn Picker.follow(edit self, color: Rgb) -> Bool {
 fn Picker.is_held(self) -> Bool {
   claim result == (@dragged() is not none or any field: Field { @draft(field) is not none })
 
-  prove if @gesture?.input is some(:typing(draft)) { @draft(draft.field) is not none }
   @gesture is some(gesture) and gesture.input is :dragging(_) | :typing(_)
 }
 
