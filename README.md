@@ -71,24 +71,47 @@ a place that isn't finite, panics, so leave a hidden one out of the layout.
 | `reading(channel)`, `dragged()` | A channel as a whole number, and the control that's being dragged |
 
 ## What's proved
+Colors and text:
 - Each of the 16,777,216 colors is reported exactly when it's opened with, chosen or typed, and so
-  is a number that's typed in a channel's field. Dropping the spaces and the `#` around the digits
-  is only tested.
+  is a number that's typed in a channel's field. Dropping the spaces around the digits is only
+  tested.
+- A gray or black that's reached by a swatch, by typing or by a red, green or blue slider has the hue
+  from before, and black has the saturation too. So does the triangle's black corner. "Before" is
+  before the whole drag, run of keys or typing, so the hue lasts through a gray that's typed a
+  character at a time. A color that's typed with all six digits on the way takes its place.
 - A field that's being typed in shows just what was typed. Whenever a field's text stands for a
-  color or a reading, it's the current one.
+  color or a reading, it's the current one, and otherwise the color is that one from before.
+- Half-typed text lasts through pointer moves, presses that hit no control, `follow`, and leaving or
+  echoing another field.
 - Leaving a field, releasing the pointer, pressing on a marker, or sending the picker its own color
   or text never changes the color.
-- A gray or black that's reached by a swatch, by typing or by a red, green or blue slider has the hue
-  from before, and black has the saturation too. So does the triangle's black corner.
+- Only `accept` changes the previous color, and `revert` restores it with its hue and saturation.
+  `cancel` undoes the whole of a drag, some typing or a run of keys.
+
+Drags and keys:
 - The shade area never changes the hue, the ring changes nothing else, and a slider leaves the other
   two channels of its kind exactly as they were.
-- Moving the pointer never hands a drag to another control, other fingers can't affect it, and going
-  back to where it was pressed gives the same color again.
-- Each key moves a reading by its step, and stops at the ends.
-- Only `accept` changes the previous color, and `revert` restores it with its hue and saturation.
-- No call panics.
+- Moving the pointer never hands a drag to another control, and going back to where it was pressed
+  gives the same color again. Other fingers, `follow`, `leave` and echoed text can't affect it.
+- A press goes to the nearest marker within `marker_radius`, or else to the first control listed
+  under it. Where the markers are, the distance to them, and which points are on a ring, a triangle
+  or a slider are only tested.
+- The square takes presses up to its edges and no further, to within a millionth of a unit. A drag
+  on it puts the marker at its nearest point, to within 1 in 50,000 of each side. Both are proved
+  for sides from 0.001 to a million, a top left corner within a million of the origin, and a pointer
+  within a billion.
+- Each key moves a reading by its step, and stops at the ends. Short of an end, the opposite key
+  gives the same color and readings back.
+- Leaving a field ends only its own typing or run of keys.
+
+No call panics. The one check at run time is of a control or a layout as you build it. The laws
+about several calls in a row are in proved.stet.
 
 ## What's only tested
-All of the geometry: which control or marker a press lands on, which value a point picks, that a
-drag rests at the nearest edge, and where markers go. So are the gradients, that HSV follows the
-usual formula, and which earlier color typing takes its hue from, falls back to or is canceled to.
+- The edges of the ring, the triangle and the sliders, and that a drag rests at their nearest point.
+  The prover can't follow their sines and distances. They're compared with plain geometry
+  (tests/shapes.tests) on generated controls of many sizes, places and angles.
+- In the same way, where each marker is for a color, and so which color a point picks.
+- That a tie between markers goes to the first one listed.
+- The gradients, `color_at`, and that HSV follows the usual formula.
+- Whether text that isn't valid is called incomplete or invalid.
