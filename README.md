@@ -97,9 +97,9 @@ Drags and keys:
   under it. Where the markers are, the distance to them, and which points are on a ring, a triangle
   or a slider are only tested.
 - The square takes presses up to its edges and no further, to within a millionth of a unit. A drag
-  on it puts the marker at its nearest point, to within 1 in 50,000 of each side. Both are proved
-  for sides from 0.001 to a million, a top left corner within a million of the origin, and a pointer
-  within a billion.
+  on it puts the marker at its nearest point, to within 1 in 50,000 of each side, and a marker
+  that's held keeps its offset from the pointer. All that is proved for sides from 0.001 to a
+  million, a top left corner within a million of the origin, and a pointer within a billion.
 - Each key moves a reading by its step, and stops at the ends. Short of an end, the opposite key
   gives the same color and readings back.
 - Leaving a field ends only its own typing or run of keys.

@@ -37,15 +37,17 @@ pub fn drag_in_square(
   path: [Point],
   end: Point,
 ) -> Square? {
-  claim if result is some(square) and end.is_finite() and end != start {
+  claim if result is some(square) and end.is_finite() {
     first = (old picker).marker(:square(square))
-    aim = if distance(first, start) <= layout.marker_radius {
-      Point { x: first.x + (end.x - start.x), y: first.y + (end.y - start.y) }
+    last = picker.marker(:square(square))
+    aim = Point { x: first.x + (end.x - start.x), y: first.y + (end.y - start.y) }
+    if not (distance(first, start) <= layout.marker_radius) {
+      not is_ordinary(square, end) or rests_nearest(square, end, last)
+    } else if end == start {
+      identical(last, first)
     } else {
-      end
+      not is_ordinary(square, aim) or rests_nearest(square, aim, last)
     }
-
-    if is_ordinary(square, aim) { rests_nearest(square, aim, picker.marker(:square(square))) }
   }
 
   if not picker.pointer_down(layout, start) { return none }
