@@ -175,3 +175,15 @@ test "a late echo of the color doesn't interrupt a drag or typing" {
   picker.leave(:hex)
   expect picker.follow(sky) and picker.color() == sky
 }
+
+test "a drag into black keeps its hue and saturation when its echoes come after the release" {
+  var picker = Picker(sky)
+  _ = picker.pointer_down(layout, at(110, 119.75))
+  nearly_black = picker.color()
+  expect nearly_black == rgb(0, 0, 1)
+  picker.pointer_move(at(110, 120))
+  picker.pointer_up()
+
+  expect picker.follow(nearly_black) and picker.follow(rgb(0, 0, 0))
+  expect hsv_readings(picker) == (210, 50, 0)
+}

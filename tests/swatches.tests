@@ -1,5 +1,5 @@
 import colorpicker { Picker }
-import ./helpers { hsv_readings, rgb, sky }
+import ./helpers { at, hsv_readings, rgb, sky, square }
 
 test "a swatch sets every channel, and leaves the previous color" {
   var picker = Picker(sky)
@@ -14,6 +14,13 @@ test "black and gray swatches keep the hue" {
   expect hsv_readings(picker) == (210, 50, 0)
   picker.choose(rgb(255, 255, 255))
   expect hsv_readings(picker) == (210, 0, 100)
+}
+
+test "a swatch that was taken from the square doesn't turn the hue" {
+  var picker = Picker(sky)
+  expect picker.color_at(square, at(110, 117.75)) == rgb(3, 4, 6)
+  picker.choose(rgb(3, 4, 6))
+  expect hsv_readings(picker) == (210, 50, 2)
 }
 
 test "reverting to an accepted black brings back its hue and saturation" {
