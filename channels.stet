@@ -1,5 +1,5 @@
 // The six numbers that a slider or a field can set, and what setting one does to the rest.
-import ./color { Hsv, Level, Rgb, divide_rounding, full }
+import ./color { Hsv, Level, Rgb, divide_rounding, full, keeps_what_fits }
 
 // A channel's reading is the whole number that its field shows, from 0 to `maximum`.
 pub table Channel | maximum: Int | is_rgb: Bool {
@@ -86,10 +86,12 @@ pub spec fn only_moves(channel: Channel, before: Hsv, after: Hsv) -> Bool {
 }
 
 // A gray has kept the hue, black has kept the saturation too, and the same color has kept it all.
+// Any other color has kept whatever still fits it.
 pub spec fn remembers(before: Hsv, after: Hsv) -> Bool {
   now = after.rgb()
   is_gray = now.red == now.green and now.green == now.blue
   (not is_gray or after.hue == before.hue)
     and (now != Rgb { red: 0, green: 0, blue: 0 } or after.saturation == before.saturation)
     and (now != before.rgb() or after == before)
+    and keeps_what_fits(before, after)
 }

@@ -36,10 +36,7 @@ internal fn Rgb.remembering(self, memory: Hsv) -> Hsv {
   claim if memory.rgb() == self { result == memory }
   claim if @is_gray() { result.hue == memory.hue }
   claim if @is_black() { result.saturation == memory.saturation }
-  claim if Hsv { ..@hsv(), hue: memory.hue }.rgb() == self { result.hue == memory.hue }
-  claim if Hsv { ..memory, value: @hsv().value }.rgb() == self {
-    result.hue == memory.hue and result.saturation == memory.saturation
-  }
+  claim keeps_what_fits(memory, result)
 
   fresh = @hsv()
   same_tint = Hsv { ..memory, value: fresh.value }
@@ -48,6 +45,17 @@ internal fn Rgb.remembering(self, memory: Hsv) -> Hsv {
   if same_tint.rgb() == self { return same_tint }
   if same_hue.rgb() == self { return same_hue }
   fresh
+}
+
+// The hue has changed only if no shade of it rounds to the new color. While it stays, so does the
+// saturation, if any value would do.
+pub spec fn keeps_what_fits(before: Hsv, after: Hsv) -> Bool {
+  every shade: Hsv {
+    if shade.hue == before.hue and shade.rgb() == after.rgb() {
+      after.hue == before.hue
+        and (shade.saturation != before.saturation or after.saturation == before.saturation)
+    }
+  }
 }
 
 // Returns exactly this color. A gray gets the hue of red.

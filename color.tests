@@ -73,6 +73,16 @@ test "a color comes back exactly, whatever is remembered" (color: Rgb, memory: H
   expect color.remembering(memory).rgb() == color
 }
 
+test "any shade of the remembered hue keeps it, and the saturation if that's the same" (
+  memory: Hsv,
+  saturation: Level,
+) {
+  for value in 0..=full by 97 {
+    expect Hsv { ..memory, saturation, value }.rgb().remembering(memory).hue == memory.hue
+    expect Hsv { ..memory, value }.rgb().remembering(memory).saturation == memory.saturation
+  }
+}
+
 test "gray keeps the hue, and black keeps the saturation too" {
   expect rgb(153, 153, 153).remembering(hsv(210, 50, 80)) == hsv(210, 0, 60)
   expect rgb(0, 0, 0).remembering(hsv(210, 50, 80)) == hsv(210, 50, 0)
