@@ -13,6 +13,7 @@
 
 ## Rules that must always hold
 1. Going through black or gray never loses my hue, and going through black never loses my saturation.
+   Nor does rounding: a color from my own shade area never turns my hue, however it comes back.
 2. A color that I type or choose is reported with exactly those channel values.
 3. Moving from one control to another never changes my color.
 4. A drag stays with the control where it began, and rests at that control's nearest edge.
@@ -28,8 +29,8 @@
 - A field that isn't being typed in shows the color as lowercase `#rrggbb`, or as a whole number.
 - During a drag, some typing or a run of keys, a gray has the hue from when that began (or from the
   last six-digit color), and not the hue of whatever was passed on the way.
-- A new color keeps the old hue, and then the old saturation, if they still round to it. So a very
-  dark or pale color can show different readings depending on what came before.
+- A very dark or pale color can show different readings depending on what came before, since many
+  hues and saturations round to it.
 - A key moves by 1, and a page key by 10. The hue stops at 0 and 360, and only the ring wraps.
 - The square's bottom edge is all black, but still sets the saturation. The triangle's black corner
   and the ring's exact center keep what the drag began with.

@@ -79,6 +79,8 @@ Colors and text:
   from before, and black has the saturation too. So does the triangle's black corner. "Before" is
   before the whole drag, run of keys or typing, so the hue lasts through a gray that's typed a
   character at a time. A color that's typed with all six digits on the way takes its place.
+- Any other color that's reached in those ways, or by `follow`, keeps the hue from before if some
+  shade of that hue rounds to it. It keeps the saturation too, if one of those shades has it.
 - A field that's being typed in shows just what was typed. Whenever a field's text stands for a
   color or a reading, it's the current one, and otherwise the color is that one from before.
 - Half-typed text lasts through pointer moves, presses that hit no control, `follow`, and leaving or

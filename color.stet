@@ -38,13 +38,15 @@ internal fn Rgb.remembering(self, memory: Hsv) -> Hsv {
   claim if @is_black() { result.saturation == memory.saturation }
   claim keeps_what_fits(memory, result)
 
-  fresh = @hsv()
-  same_tint = Hsv { ..memory, value: fresh.value }
-  same_hue = Hsv { ..fresh, hue: memory.hue }
   if memory.rgb() == self { return memory }
-  if same_tint.rgb() == self { return same_tint }
-  if same_hue.rgb() == self { return same_hue }
-  fresh
+
+  fresh = @hsv()
+  guess = Hsv { ..fresh, hue: memory.hue }
+  prove if @is_gray() { guess.rgb() == self }
+  prove if @is_black() { Hsv { ..memory, value: 0 }.rgb() == self }
+
+  same_saturation = Span { least: memory.saturation, most: memory.saturation }
+  @nearest_shade(guess, same_saturation) else @nearest_shade(guess, all_levels) else fresh
 }
 
 // The hue has changed only if no shade of it rounds to the new color. While it stays, so does the
@@ -75,6 +77,66 @@ internal fn Rgb.hsv(self) -> Hsv {
   Hsv { hue: hue_of(red, green, blue), saturation: saturation_of(high, low), value }
 }
 
+// The numbers from `least` to `most`. It's empty if they're the other way around.
+data Span { least: Int, most: Int }
+
+const all_levels = Span { least: 0, most: full }
+const no_levels = Span { least: full, most: 0 }
+
+spec fn Span.has(self, level: Level) -> Bool { @least <= level <= @most }
+
+fn Span.overlap(self, other: Span) -> Span {
+  Span { least: max(@least, other.least), most: min(@most, other.most) }
+}
+
+// Whether a shade rounds to this color, and has this hue and one of these saturations.
+spec fn Rgb.fits(self, shade: Hsv, hue: Level, saturations: Span) -> Bool {
+  shade.rgb() == self and shade.hue == hue and saturations.has(shade.saturation)
+}
+
+// Makes the guess fit this color without turning its hue, if that can be done. Its value moves as
+// little as it can, and then so does its saturation.
+fn Rgb.nearest_shade(self, guess: Hsv, saturations: Span) -> Hsv? {
+  require guess.value == Int(max(@red, max(@green, @blue))) * levels_per_byte
+
+  claim if result is some(shade) { @fits(shade, guess.hue, saturations) }
+  claim if result is none {
+    not any shade: Hsv { @fits(shade, guess.hue, saturations) }
+  }
+
+  // The brightest channel is the value rounded, so a value that fits is within half a byte of it.
+  for apart in 0..levels_per_byte / 2 + 1 {
+    invariant every shade: Hsv {
+      if @fits(shade, guess.hue, saturations) { (shade.value - guess.value).abs() >= apart }
+    }
+
+    darker = Hsv { ..guess, value: max(guess.value - apart, 0) }
+    lighter = Hsv { ..guess, value: min(guess.value + apart, full) }
+    found = @nearest_at_value(darker, saturations) else @nearest_at_value(lighter, saturations)
+    if found is not none { return found }
+  }
+
+  none
+}
+
+// The same, but only the saturation may move.
+fn Rgb.nearest_at_value(self, guess: Hsv, saturations: Span) -> Hsv? {
+  claim if result is some(shade) { @fits(shade, guess.hue, saturations) }
+  claim if result is none {
+    not any shade: Hsv {
+      shade.value == guess.value and @fits(shade, guess.hue, saturations)
+    }
+  }
+
+  fitting = saturations
+    .overlap(all_levels)
+    .overlap(saturations_giving(@red, guess.value, fade(guess.hue, 0)))
+    .overlap(saturations_giving(@green, guess.value, fade(guess.hue, 2 * sixth)))
+    .overlap(saturations_giving(@blue, guess.value, fade(guess.hue, 4 * sixth)))
+  if fitting.least > fitting.most { return none }
+  Hsv { ..guess, saturation: guess.saturation.clamp(fitting.least, fitting.most) }
+}
+
 // How much of a primary color a hue leaves out, from none of it to all of it.
 type Fade = Int where 0 <= it <= sixth
 
@@ -101,6 +163,24 @@ fn hue_of(red: Fade, green: Fade, blue: Fade) -> Level {
 fn dimmed(value: Level, saturation: Level, fade: Fade) -> u8 {
   whole = full * sixth
   u8(divide_rounding(value * (whole - saturation * fade), whole * levels_per_byte))
+}
+
+// Solves `dimmed` for the saturation.
+fn saturations_giving(channel: u8, value: Level, fade: Fade) -> Span {
+  claim every saturation: Level {
+    result.has(saturation) == (dimmed(value, saturation, fade) == channel)
+  }
+
+  if value == 0 or fade == 0 {
+    return if dimmed(value, 0, 0) == channel { all_levels } else { no_levels }
+  }
+
+  // The saturation has to take this much off the value, give or take half a byte.
+  excess = value - Int(channel) * levels_per_byte
+  Span {
+    least: ((excess - levels_per_byte / 2) * full * sixth).floor_div(value * fade) + 1,
+    most: ((excess + levels_per_byte / 2) * full * sixth).floor_div(value * fade),
+  }
 }
 
 fn saturation_of(high: u8, low: u8) -> Level {

@@ -98,3 +98,8 @@ test "a color too dark to tell hues apart keeps the remembered one" {
 test "a color that the remembered hue doesn't fit gets its own" {
   expect rgb(204, 102, 153).remembering(hsv(210, 20, 30)) == hsv(330, 50, 80)
 }
+
+test "a color that has just the remembered hue gets its own saturation and value" {
+  expect rgb(102, 153, 204).remembering(each(hsv(210, 20, 30), hsv(210, 50, 30)))
+    == hsv(210, 50, 80)
+}
