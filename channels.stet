@@ -43,15 +43,26 @@ pub fn with_level(color: Hsv, channel: Channel, to: Level) -> Hsv {
   claim if not channel.is_rgb { level(result, channel) == to }
   claim if to == level(color, channel) { result == color }
   claim only_moves(channel, color, result)
+  claim result.rgb() == rgb_at(color, channel, to)
 
-  byte = u8(nearest_reading(to, :red))
   match channel {
-    :red => Rgb { ..color.rgb(), red: byte }.remembering(color)
-    :green => Rgb { ..color.rgb(), green: byte }.remembering(color)
-    :blue => Rgb { ..color.rgb(), blue: byte }.remembering(color)
+    :red | :green | :blue => rgb_at(color, channel, to).remembering(color)
     :hue => Hsv { ..color, hue: to }
     :saturation => Hsv { ..color, saturation: to }
     :value => Hsv { ..color, value: to }
+  }
+}
+
+// What `with_level` would look like. It has no hue to search for, so it's quick enough for pixels.
+pub fn rgb_at(color: Hsv, channel: Channel, to: Level) -> Rgb {
+  byte = u8(nearest_reading(to, :red))
+  match channel {
+    :red => Rgb { ..color.rgb(), red: byte }
+    :green => Rgb { ..color.rgb(), green: byte }
+    :blue => Rgb { ..color.rgb(), blue: byte }
+    :hue => Hsv { ..color, hue: to }.rgb()
+    :saturation => Hsv { ..color, saturation: to }.rgb()
+    :value => Hsv { ..color, value: to }.rgb()
   }
 }
 

@@ -126,10 +126,7 @@ pub fn pick(control: Control, color: Hsv, point: Point) -> Hsv {
   }
 
   match control {
-    :slider(slider) => {
-      level = nearest_level(fraction_along(slider.from, slider.to, point))
-      channels.with_level(color, slider.channel, level)
-    }
+    :slider(slider) => channels.with_level(color, slider.channel, level_at(slider, point))
     :square(square) => {
       (across, up) = square.fractions(point)
       Hsv { hue: color.hue, saturation: nearest_level(across), value: nearest_level(up) }
@@ -140,6 +137,10 @@ pub fn pick(control: Control, color: Hsv, point: Point) -> Hsv {
     }
     :triangle(triangle) => with_mix(color, corners(triangle, color).nearest_mix(point))
   }
+}
+
+pub fn level_at(slider: Slider, point: Point) -> Level {
+  nearest_level(fraction_along(slider.from, slider.to, point))
 }
 
 pub fn corners(triangle: Triangle, color: Hsv) -> Corners {

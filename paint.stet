@@ -17,22 +17,20 @@ pub fn gradient(color: Hsv, channel: Channel) -> List<Stop> {
 pub fn color_at(control: Control, color: Hsv, point: Point) -> Rgb? {
   if not controls.covers(control, color, point) { return none }
 
-  picked = controls.pick(control, color, point)
-  is_hue_track = match control {
-    :slider(slider) => slider.channel == :hue
-    :ring(_) => true
-    :square(_) | :triangle(_) => false
+  match control {
+    :slider(slider) => track_color(color, slider.channel, controls.level_at(slider, point))
+    :ring(_) => pure_hue(controls.pick(control, color, point))
+    :square(_) | :triangle(_) => controls.pick(control, color, point).rgb()
   }
+}
 
-  if is_hue_track { pure_hue(picked) } else { picked.rgb() }
+fn stop(color: Hsv, channel: Channel, level: Level) -> Stop {
+  Stop { offset: fraction(level), color: track_color(color, channel, level) }
 }
 
 // A track shows the color that it would pick, except that a hue track is always vivid. It would
 // otherwise be blank for a gray, just when its marker is the only sign of the hue.
-fn stop(color: Hsv, channel: Channel, level: Level) -> Stop {
-  picked = channels.with_level(color, channel, level)
-  Stop {
-    offset: fraction(level),
-    color: if channel == :hue { pure_hue(picked) } else { picked.rgb() },
-  }
+fn track_color(color: Hsv, channel: Channel, level: Level) -> Rgb {
+  if channel == :hue { return pure_hue(Hsv { ..color, hue: level }) }
+  channels.rgb_at(color, channel, level)
 }
