@@ -203,7 +203,7 @@ pub fn Picker.choose(edit self, color: Rgb) {
 // `choose`, it never interrupts a drag or typing, since the color may be a late echo of one.
 pub fn Picker.follow(edit self, color: Rgb) -> Bool {
   claim result == (@color() == color) and remembers(old @current, @current)
-  claim if (old self).is_held() or color == (old self).color() {
+  claim if old @gesture is not none or color == (old self).color() {
     identical(self, old self)
   } else {
     result and @gesture is none

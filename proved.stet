@@ -124,6 +124,28 @@ pub fn type_and_be_distracted(
   picker.text(field) == text and picker.color() == color
 }
 
+// So does a run of keys.
+pub fn press_and_be_distracted(
+  edit picker: Picker,
+  layout: Layout,
+  channel: Channel,
+  key: SliderKey,
+  distractions: [Distraction],
+) -> ProofOnly<Bool> {
+  claim result
+
+  picker.press(channel, key)
+  spec pressed = picker
+  for distraction in distractions {
+    invariant identical(picker, pressed)
+
+    if distraction is :leave(left) and left == :number(channel) { return proof_only(true) }
+    if distract(edit picker, layout, distraction) { return proof_only(true) }
+  }
+
+  proof_only(identical(picker, pressed))
+}
+
 // Only its own finger moves or ends a drag.
 pub fn drag_and_be_distracted(
   edit picker: Picker,
