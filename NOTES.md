@@ -7,9 +7,10 @@
   hexadecimal digits aren't a color.
 - **Which channels have sliders?** Here they are red, green, blue, hue, saturation and value (HSV,
   not HSL), since the ring, square and triangle are all pictures of HSV.
-- **Should `follow` wait for a run of keys, as it does for a drag or typing?** Here it doesn't, so
-  that a slider that keeps the focus can't shut out the app's own changes. But then a late echo of
-  one key press sets the color back, and its rounding can move the hue or saturation.
+- **Should `follow` tell a late echo from a change of the app's own?** Here it can't, since it only
+  gets a color. It refuses both during a drag, typing or a run of keys, and the last two go on until
+  `leave`. Afterward it takes both, so an echo that comes that late shows until the next one does.
+  To tell them apart, the app would have to send a serial number back with each color.
 
 ## Rules that must always hold
 1. Going through black or gray never loses my hue, and going through black never loses my saturation.

@@ -200,7 +200,7 @@ pub fn Picker.choose(edit self, color: Rgb) {
 }
 
 // Follows a color that the app keeps elsewhere, and returns whether the picker now has it. Unlike
-// `choose`, it never interrupts a drag or typing, since the color may be a late echo of one.
+// `choose`, it never interrupts a drag, typing or a run of keys, since it may be their late echo.
 pub fn Picker.follow(edit self, color: Rgb) -> Bool {
   claim result == (@color() == color) and remembers(old @current, @current)
   claim if old @gesture is not none or color == (old self).color() {
@@ -210,15 +210,9 @@ pub fn Picker.follow(edit self, color: Rgb) -> Bool {
   }
 
   if color == @color() { return true }
-  if @is_held() { return false }
+  if @gesture is not none { return false }
   @choose(color)
   true
-}
-
-fn Picker.is_held(self) -> Bool {
-  claim result == (@dragged() is not none or any field: Field { @draft(field) is not none })
-
-  @gesture is some(gesture) and gesture.input is :dragging(_) | :typing(_)
 }
 
 // Keys

@@ -120,8 +120,6 @@ fn Model.type_text(edit self, field: Field, text: Str, picker: Picker) {
   if text != picker.text(field) { @begin(:typing(field, text), picker) }
 }
 
-fn Model.is_held(self) -> Bool { @activity is :dragging(_) | :typing(_, _) }
-
 // Takes a step by the rules in NOTES.md. The picker hasn't taken it yet.
 fn Model.play(edit self, step: Step, picker: Picker) {
   match step {
@@ -139,9 +137,8 @@ fn Model.play(edit self, step: Step, picker: Picker) {
       :typing(typed, _) if field == typed => @activity = :idle
       else => {}
     }
-    :follow(swatch) => if not @is_held() and swatch.color() != picker.color() { @activity = :idle }
     :choose(_) | :cancel | :accept | :revert => @activity = :idle
-    :move(_, _) | :echo_color | :echo_text(_) => {}
+    :move(_, _) | :follow(_) | :echo_color | :echo_text(_) => {}
   }
 }
 
@@ -183,7 +180,7 @@ test "a drag, typing or a run of keys lasts just as long as it should" (
   }
 }
 
-test "follow acts as a swatch, except during a drag or typing" (
+test "follow acts as a swatch, except during a drag, typing or a run of keys" (
   first: Swatch,
   steps: List<Step>,
   sent: Swatch,
@@ -195,7 +192,7 @@ test "follow acts as a swatch, except during a drag or typing" (
     play(edit picker, step)
 
     var followed = copy picker, expected = copy picker
-    if not model.is_held() { expected.choose(sent.color()) }
+    if model.activity == :idle { expected.choose(sent.color()) }
     expect followed.follow(sent.color()) == (expected.color() == sent.color())
     expect look(followed) == look(expected) and followed.dragged() == picker.dragged()
     expect fields.all(field => followed.text(field) == expected.text(field))

@@ -34,13 +34,15 @@ test "reverting to an accepted black brings back its hue and saturation" {
   expect hsv_readings(picker) == (210, 50, 0)
 }
 
-test "following the app's color only interrupts when it's a different one" {
+test "following the app's color waits until a run of keys is over" {
   var picker = Picker(sky)
   picker.press(:value, :home)
   expect picker.follow(picker.color())
   expect picker.cancel() and picker.color() == sky
 
   picker.press(:value, :home)
+  expect not picker.follow(rgb(1, 2, 3)) and picker.color() == rgb(0, 0, 0)
+  picker.leave(:number(:value))
   expect picker.follow(rgb(1, 2, 3))
   expect not picker.cancel() and picker.color() == rgb(1, 2, 3)
 }
