@@ -187,3 +187,12 @@ test "a drag into black keeps its hue and saturation when its echoes come after 
   expect picker.follow(nearly_black) and picker.follow(rgb(0, 0, 0))
   expect hsv_readings(picker) == (210, 50, 0)
 }
+
+test "a palm that the system cancels doesn't undo another finger's drag" {
+  var picker = Picker(sky)
+  _ = picker.pointer_down(layout, at(20, 200), 1)
+  _ = picker.pointer_down(layout, at(50, 50), 2)
+  _ = picker.cancel()  // README.md says to call this for a canceled pointer.
+  picker.pointer_move(at(30, 200), 1)
+  expect picker.color() == rgb(30, 153, 204)
+}

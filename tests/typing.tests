@@ -143,3 +143,11 @@ test "leaving another field doesn't end a channel's run of keys" {
   picker.press(:red, :increase)
   expect picker.cancel() and picker.color() == sky
 }
+
+test "a touch that's canceled to scroll the page doesn't undo a typed color" {
+  var picker = Picker(sky)
+  picker.type_text(:hex, "123456")
+  expect not picker.pointer_down(layout, at(300, 50), 1)
+  _ = picker.cancel()  // README.md says to call this for a canceled pointer.
+  expect picker.color() == rgb(0x12, 0x34, 0x56) and picker.text(:hex) == "123456"
+}
