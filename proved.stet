@@ -82,6 +82,7 @@ pub type Distraction =
   | press(Point, Int)
   | move(Point, Int)
   | release(Int)
+  | cancel_pointer(Int)
   | leave(Field)
   | echo(Field)
   | follow(Rgb)
@@ -92,6 +93,7 @@ fn distract(edit picker: Picker, layout: Layout, distraction: Distraction) -> Bo
     :press(point, pointer) => return picker.pointer_down(layout, point, pointer)
     :move(point, pointer) => picker.pointer_move(point, pointer)
     :release(pointer) => picker.pointer_up(pointer)
+    :cancel_pointer(_) => _ = picker.cancel()
     :leave(field) => picker.leave(field)
     :echo(field) => picker.type_text(field, picker.text(field))
     :follow(color) => _ = picker.follow(color)
@@ -159,7 +161,10 @@ pub fn drag_and_be_distracted(
   if not picker.pointer_down(layout, start, finger) { return proof_only(true) }
   spec pressed = picker
   for distraction in distractions {
-    if distraction is :press(_, pointer) | :move(_, pointer) | :release(pointer)
+    if distraction is :press(_, pointer)
+          | :move(_, pointer)
+          | :release(pointer)
+          | :cancel_pointer(pointer)
         and pointer == finger {
       continue
     }
