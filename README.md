@@ -51,12 +51,13 @@ a place that isn't finite, panics, so leave a hidden one out of the layout.
 | Call | When |
 |-|-|
 | `pointer_down(layout, point)`, `pointer_move(point)`, `pointer_up()` | On pointer events. The first returns whether a drag began, so that you can capture the pointer. For touch, pass the finger's id last |
+| `pointer_cancel()` | When the system cancels a pointer, with the finger's id for touch. It undoes that pointer's drag, and nothing else |
 | `press(channel, key)` | On a slider key: `:increase`, `:decrease`, `:page_up`, `:page_down`, `:home` or `:end`. The channel needs no slider, so this also gives keys to a ring or a shade area |
 | `type_text(field, text)` | Whenever a field's text changes. Hexadecimal has three or six digits, and the `#` is optional |
 | `leave(field)` | On Enter, or when a field, or whatever takes that channel's keys, loses the focus. Typing or a run of keys lasts until then |
 | `choose(color)` | On a swatch |
 | `follow(color)` | When your app's own copy of the color changes. During a drag, typing or a run of keys, it refuses a different color and returns false, so use `choose` for one that has to win |
-| `cancel()` | On Escape, or a canceled pointer. It undoes the drag, typing or run of keys that's under way |
+| `cancel()` | On Escape. It undoes the drag, typing or run of keys that's under way |
 | `accept()`, `revert()` | To make the current color the previous one, or to go back to the previous one |
 
 ## What to draw
@@ -84,7 +85,7 @@ Colors and text:
 - A field that's being typed in shows just what was typed. Whenever a field's text stands for a
   color or a reading, it's the current one, and otherwise the color is that one from before.
 - Half-typed text and a run of keys last through pointer moves, presses that hit no control,
-  `follow`, and leaving or echoing another field.
+  canceled pointers, `follow`, and leaving or echoing another field.
 - Leaving a field, releasing the pointer, pressing on a marker, or sending the picker its own color
   or text never changes the color.
 - Only `accept` changes the previous color, and `revert` restores it with its hue and saturation.

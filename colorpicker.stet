@@ -170,6 +170,18 @@ pub fn Picker.pointer_up(edit self, pointer: Int = 0) {
   if @drag()?.pointer == pointer { @gesture = none }
 }
 
+// Undoes this pointer's drag, for when the system takes a touch away, as it does to scroll or to
+// reject a palm. Unlike `cancel`, it leaves any other gesture alone.
+pub fn Picker.pointer_cancel(edit self, pointer: Int = 0) {
+  claim if (old self).drag() is some(drag) and drag.pointer == pointer {
+    @gesture is none and @current == (old @gesture)?.start
+  } else {
+    identical(self, old self)
+  }
+
+  if @drag()?.pointer == pointer { _ = @cancel() }
+}
+
 fn Picker.drag(self) -> Drag? {
   gesture = try @gesture
   if gesture.input is :dragging(drag) { drag } else { none }

@@ -93,7 +93,7 @@ fn distract(edit picker: Picker, layout: Layout, distraction: Distraction) -> Bo
     :press(point, pointer) => return picker.pointer_down(layout, point, pointer)
     :move(point, pointer) => picker.pointer_move(point, pointer)
     :release(pointer) => picker.pointer_up(pointer)
-    :cancel_pointer(_) => _ = picker.cancel()
+    :cancel_pointer(pointer) => picker.pointer_cancel(pointer)
     :leave(field) => picker.leave(field)
     :echo(field) => picker.type_text(field, picker.text(field))
     :follow(color) => _ = picker.follow(color)

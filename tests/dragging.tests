@@ -192,7 +192,15 @@ test "a palm that the system cancels doesn't undo another finger's drag" {
   var picker = Picker(sky)
   _ = picker.pointer_down(layout, at(20, 200), 1)
   _ = picker.pointer_down(layout, at(50, 50), 2)
-  _ = picker.cancel()  // README.md says to call this for a canceled pointer.
+  picker.pointer_cancel(2)
   picker.pointer_move(at(30, 200), 1)
   expect picker.color() == rgb(30, 153, 204)
+}
+
+test "a canceled pointer undoes its own drag" {
+  var picker = Picker(sky)
+  _ = picker.pointer_down(layout, at(20, 200), 1)
+  picker.pointer_move(at(30, 200), 1)
+  picker.pointer_cancel(1)
+  expect picker.color() == sky and picker.dragged() is none
 }

@@ -17,6 +17,7 @@ type Step =
   | down(Spot, Finger)
   | move(Spot, Finger)
   | up(Finger)
+  | cancel_pointer(Finger)
   | press(Channel, SliderKey)
   | type_hex(Swatch, TypedSize)
   | type_number(Channel, u8)
@@ -53,6 +54,7 @@ fn play(edit picker: Picker, step: Step) {
     :down(spot, finger) => _ = picker.pointer_down(layout, spot.point(picker), finger)
     :move(spot, finger) => picker.pointer_move(spot.point(picker), finger)
     :up(finger) => picker.pointer_up(finger)
+    :cancel_pointer(finger) => picker.pointer_cancel(finger)
     :press(channel, key) => picker.press(channel, key)
     :type_hex(swatch, size) => picker.type_text(:hex, hex(swatch.color())[..size])
     :type_number(channel, number) => picker.type_text(:number(channel), "{number}")
@@ -128,7 +130,7 @@ fn Model.play(edit self, step: Step, picker: Picker) {
       if @activity == :dragging(finger) { @activity = :idle }
       if is_on_control(picker, spot.point(picker)) { @begin(:dragging(finger), picker) }
     }
-    :up(finger) => if @activity == :dragging(finger) { @activity = :idle }
+    :up(finger) | :cancel_pointer(finger) => if @activity == :dragging(finger) { @activity = :idle }
     :press(channel, _) => @begin(:keying(channel), picker)
     :type_hex(swatch, size) => @type_text(:hex, hex(swatch.color())[..size], picker)
     :type_number(channel, number) => @type_text(:number(channel), "{number}", picker)

@@ -148,6 +148,6 @@ test "a touch that's canceled to scroll the page doesn't undo a typed color" {
   var picker = Picker(sky)
   picker.type_text(:hex, "123456")
   expect not picker.pointer_down(layout, at(300, 50), 1)
-  _ = picker.cancel()  // README.md says to call this for a canceled pointer.
+  picker.pointer_cancel(1)
   expect picker.color() == rgb(0x12, 0x34, 0x56) and picker.text(:hex) == "123456"
 }
