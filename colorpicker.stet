@@ -108,7 +108,11 @@ pub fn Picker.text(self, field: Field) -> Text {
 pub fn Picker.text_status(self, field: Field) -> TextStatus { fields.status(field, @text(field)) }
 
 // A color as "#rrggbb", for CSS and SVG.
-pub fn hex(color: Rgb) -> Text { fields.hex_text(color) }
+pub fn hex(color: Rgb) -> Text {
+  claim fields.spells(fields.hex_digits(result), color)
+
+  fields.hex_text(color)
+}
 
 // The pointer
 
@@ -248,6 +252,10 @@ pub fn Picker.press(edit self, channel: Channel, key: SliderKey) {
       == (@reading(channel) - before) * channels.unit(channel)
   }
 
+  // Home and End go all the way, and not just to where the reading rounds to an end.
+  claim if key == :home { channels.level(@current, channel) == 0 }
+  claim if key == :end { channels.level(@current, channel) == colors.full }
+
   claim every other: Channel {
     if other != channel and other.is_rgb == channel.is_rgb {
       channels.level(@current, other) == channels.level(old @current, other)
@@ -285,6 +293,13 @@ pub fn Picker.type_text(edit self, field: Field, text: Str) {
   claim if is_new and field is :hex { remembers(settled, @current) }
   claim if is_new and field is :number(channel) { only_moves(channel, settled, @current) }
   claim if is_new and fields.status(field, text) != :valid { @current == settled }
+
+  // A number is taken exactly, with no fraction that its reading would hide.
+  claim if is_new
+      and field is :number(channel)
+      and fields.read_number(text, channel) is :number(number) {
+    channels.level(@current, channel) * channel.maximum == number * colors.full
+  }
 
   if text == @text(field) { return }
 

@@ -234,7 +234,7 @@ pub fn press_and_cancel(edit picker: Picker, channel: Channel, keys: [SliderKey]
 // A color that's typed a character at a time is reported exactly. If it's a gray, it has the hue
 // from before the typing, whatever its first three digits stood for.
 pub fn type_slowly(edit picker: Picker, text: Str, color: Rgb) -> Bool {
-  claim if fields.spells(text.trim_prefix("#").bytes, color) { result }
+  claim if fields.spells(text.trim_prefix("#").bytes, color) { picker.color() == color and result }
 
   picker.leave(:hex)
   first = copy picker
@@ -247,7 +247,7 @@ pub fn type_slowly(edit picker: Picker, text: Str, color: Rgb) -> Bool {
   }
 
   picker.type_text(:hex, text)
-  picker.color() == color and look(picker).remembers(look(first))
+  look(picker).remembers(look(first))
 }
 
 // However a field's text is edited, the color works from the last one that was typed with six
