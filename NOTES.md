@@ -11,6 +11,14 @@
   gets a color. It refuses both during a drag, typing or a run of keys, and the last two go on until
   `leave`. Afterward it takes both, so an echo that comes that late shows until the next one does.
   To tell them apart, the app would have to send a serial number back with each color.
+- **Should text be ignored during a drag?** Here typing takes over from it. So if a toolkit reports
+  the app's own update to a field late, that ends the drag. Ignoring it would drop real typing too.
+- **Should typing the number that a field showed change the color?** Here a typed number is exact, so
+  retyping the 89 of a value of 89.4 can move a byte. But replacing the text with itself in one
+  event looks like an echo, so typing 0 over the value of #010101, which shows 0, doesn't give black.
+- **Should a new finger take over a drag whose release was lost?** Here it's taken for a second
+  finger, so the app has to report every release or cancellation, or touch is shut out until
+  something else ends the drag.
 
 ## Rules that must always hold
 1. Going through black or gray never loses my hue, and going through black never loses my saturation.

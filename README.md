@@ -53,7 +53,7 @@ a place that isn't finite, panics, so leave a hidden one out of the layout.
 | `pointer_down(layout, point)`, `pointer_move(point)`, `pointer_up()` | On pointer events. The first returns whether a drag began, so that you can capture the pointer. For touch, pass the finger's id last |
 | `pointer_cancel()` | When the system cancels a pointer, with the finger's id for touch. It undoes that pointer's drag, and nothing else |
 | `press(channel, key)` | On a slider key: `:increase`, `:decrease`, `:page_up`, `:page_down`, `:home` or `:end`. The channel needs no slider, so this also gives keys to a ring or a shade area |
-| `type_text(field, text)` | Whenever a field's text changes. Hexadecimal has three or six digits, and the `#` is optional |
+| `type_text(field, text)` | Whenever a field's text changes. An echo of `text(field)` is ignored, but an older text counts as typing. Hexadecimal has three or six digits, and the `#` is optional |
 | `leave(field)` | On Enter, or when a field, or whatever takes that channel's keys, loses the focus. Typing or a run of keys lasts until then |
 | `choose(color)` | On a swatch |
 | `follow(color)` | When your app's own copy of the color changes. During a drag, typing or a run of keys, it refuses a different color and returns false, so use `choose` for one that has to win |
@@ -80,8 +80,9 @@ Colors and text:
   from before, and black has the saturation too. So does the triangle's black corner. "Before" is
   before the whole drag, run of keys or typing, so the hue lasts through a gray that's typed a
   character at a time. A color that's typed with all six digits on the way takes its place.
-- Any other color that's reached in those ways, or by `follow`, keeps the hue from before if some
-  shade of that hue rounds to it. It keeps the saturation too, if one of those shades has it.
+- Any color from a swatch, `follow`, hexadecimal text or a red, green or blue control keeps the hue
+  from before, if some shade of that hue rounds to it. It keeps the saturation too, if one of those
+  shades has it.
 - A field that's being typed in shows just what was typed. Whenever a field's text stands for a
   color or a reading, it's the current one, and otherwise the color is that one from before.
 - Half-typed text and a run of keys last through pointer moves, presses that hit no control,
@@ -95,7 +96,8 @@ Drags and keys:
 - The shade area never changes the hue, the ring changes nothing else, and a slider leaves the other
   two channels of its kind exactly as they were.
 - Moving the pointer never hands a drag to another control, and going back to where it was pressed
-  gives the same color again. Other fingers, `follow`, `leave` and echoed text can't affect it.
+  gives the same color again. Other fingers, even canceled ones, can't affect it. Nor can `follow`,
+  `leave` or an echo of the text that a field shows now.
 - A press goes to the nearest marker within `marker_radius`, or else to the first control listed
   under it. Where the markers are, the distance to them, and which points are on a ring, a triangle
   or a slider are only tested.
@@ -116,5 +118,6 @@ about several calls in a row are in proved.stet.
   (tests/shapes.tests) on generated controls of many sizes, places and angles.
 - In the same way, where each marker is for a color, and so which color a point picks.
 - That a tie between markers goes to the first one listed.
+- Which shade is taken, where several of the remembered hue round to a new color.
 - The gradients, `color_at`, and that HSV follows the usual formula.
 - Whether text that isn't valid is called incomplete or invalid.
