@@ -139,8 +139,6 @@ pub fn press_and_be_distracted(
   picker.press(channel, key)
   spec pressed = picker
   for distraction in distractions {
-    invariant identical(picker, pressed)
-
     if distraction is :leave(left) and left == :number(channel) { return proof_only(true) }
     if distract(edit picker, layout, distraction) { return proof_only(true) }
   }
@@ -203,6 +201,11 @@ pub fn step_and_return(edit picker: Picker, channel: Channel, key: SliderKey) ->
   picker.press(channel, key)
   if picker.reading(channel) == 0 or picker.reading(channel) == channel.maximum { return true }
   picker.press(channel, opposite)
+
+  // The channel is back at its level, and a run of keys has just one color for each level.
+  prove picker.reading(channel) == (old picker).reading(channel)
+  prove if channel.is_rgb { picker.color() == before.color }
+  prove if channel.is_rgb { look(picker) == before }
   look(picker) == before
 }
 
