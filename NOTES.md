@@ -22,7 +22,7 @@
 
 ## Rules that must always hold
 1. Going through black or gray never loses my hue, and going through black never loses my saturation.
-   Nor does rounding: a color from my own shade area never turns my hue, however it comes back.
+   Nor does rounding: a swatch, an echo or hexadecimal text from my own shade area keeps my hue.
 2. A color that I type or choose is reported with exactly those channel values.
 3. Moving from one control to another never changes my color.
 4. A drag stays with the control where it began, and rests at that control's nearest edge.
