@@ -85,6 +85,7 @@ pub type Distraction =
   | cancel_pointer(Int)
   | leave(Field)
   | echo(Field)
+  | text(Field, Text)
   | follow(Rgb)
 
 // Returns whether it began a drag.
@@ -96,13 +97,14 @@ fn distract(edit picker: Picker, layout: Layout, distraction: Distraction) -> Bo
     :cancel_pointer(pointer) => picker.pointer_cancel(pointer)
     :leave(field) => picker.leave(field)
     :echo(field) => picker.type_text(field, picker.text(field))
+    :text(field, text) => picker.type_text(field, text)
     :follow(color) => _ = picker.follow(color)
   }
 
   false
 }
 
-// Half-typed text lasts until its own field is left, or a press lands on a control.
+// Half-typed text lasts until its own field is left or changed, or a press lands on a control.
 pub fn type_and_be_distracted(
   edit picker: Picker,
   layout: Layout,
@@ -119,7 +121,7 @@ pub fn type_and_be_distracted(
   for distraction in distractions {
     invariant identical(picker, typed)
 
-    if distraction is :leave(left) and left == field { return true }
+    if distraction is :leave(target) | :text(target, _) and target == field { return true }
     if distract(edit picker, layout, distraction) { return true }
   }
 
@@ -139,7 +141,10 @@ pub fn press_and_be_distracted(
   picker.press(channel, key)
   spec pressed = picker
   for distraction in distractions {
-    if distraction is :leave(left) and left == :number(channel) { return proof_only(true) }
+    if distraction is :leave(target) | :text(target, _) and target == :number(channel) {
+      return proof_only(true)
+    }
+
     if distract(edit picker, layout, distraction) { return proof_only(true) }
   }
 

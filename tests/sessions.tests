@@ -118,8 +118,17 @@ fn Model.begin(edit self, activity: Activity, picker: Picker) {
   @activity = activity
 }
 
+fn Model.takes_text(self, field: Field) -> Bool {
+  match @activity {
+    :idle => true
+    :dragging(_) => false
+    :keying(channel) => field == :number(channel)
+    :typing(typed, _) => field == typed
+  }
+}
+
 fn Model.type_text(edit self, field: Field, text: Str, picker: Picker) {
-  if text != picker.text(field) { @begin(:typing(field, text), picker) }
+  if @takes_text(field) and text != picker.text(field) { @begin(:typing(field, text), picker) }
 }
 
 // Takes a step by the rules in NOTES.md. The picker hasn't taken it yet.
@@ -199,6 +208,57 @@ test "follow acts as a swatch, except during a drag, typing or a run of keys" (
     expect look(followed) == look(expected) and followed.dragged() == picker.dragged()
     expect fields.all(field => followed.text(field) == expected.text(field))
   }
+}
+
+test "no text that another field ever showed disturbs the control in use" (
+  first: Swatch,
+  steps: List<Step>,
+) {
+  var picker = Picker(first.color()), echoed = Picker(first.color())
+  var model = Model { activity: :idle, start: look(picker) }
+  var shown = Set<(Field, Text)>()
+  for step in steps {
+    for field in fields { shown.add((field, picker.text(field))) }
+    model.play(step, picker)
+    play(edit picker, step)
+    play(edit echoed, step)
+    for (field, text) in shown {
+      if not model.takes_text(field) { echoed.type_text(field, text) }
+    }
+
+    expect look(echoed) == look(picker) and echoed.dragged() == picker.dragged()
+    expect fields.all(field => echoed.text(field) == picker.text(field))
+  }
+}
+
+test "once a control is finished with, what's typed in any field is reported exactly" (
+  first: Swatch,
+  steps: List<Step>,
+  typed: Swatch,
+  channel: Channel,
+  number: u16,
+) {
+  var picker = Picker(first.color())
+  var model = Model { activity: :idle, start: look(picker) }
+  for step in steps {
+    model.play(step, picker)
+    play(edit picker, step)
+  }
+
+  match model.activity {
+    :idle => {}
+    :dragging(finger) => picker.pointer_up(finger)
+    :keying(pressed) => picker.leave(:number(pressed))
+    :typing(field, _) => picker.leave(field)
+  }
+
+  var with_color = copy picker
+  with_color.type_text(:hex, hex(typed.color()))
+  expect with_color.color() == typed.color()
+
+  reading = Int(number) % (channel.maximum + 1)
+  picker.type_text(:number(channel), "{reading}")
+  expect picker.reading(channel) == reading
 }
 
 test "every marker sits on the current color" (first: Swatch, steps: List<Step>) {
