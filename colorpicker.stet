@@ -281,15 +281,16 @@ fn Picker.start_of_keys(self, channel: Channel) -> Hsv {
 
 // Text
 
-// Takes the whole text of a field, after each change to it. Text that the field already shows
-// changes nothing, since some toolkits report the app's own updates as if they were typed.
+// Takes the whole text of a field, after each change to it. Some toolkits report the app's own
+// updates as if they were typed, and may do so late. So text changes nothing if the field already
+// shows it, or if another control is in use. Call `leave` before typing begins in another field.
 pub fn Picker.type_text(edit self, field: Field, text: Str) {
-  spec is_new = text != (old self).text(field)
+  spec is_heard = (old self).listens_to(field)
+  spec is_new = is_heard and text != (old self).text(field)
   spec settled = (old self).settled(field)
 
-  claim @text(field) == text
+  claim if is_heard { @text(field) == text and is_shown_by(field, text, @current) }
   claim if not is_new { identical(self, old self) }
-  claim is_shown_by(field, text, @current)
   claim if is_new and field is :hex { remembers(settled, @current) }
   claim if is_new and field is :number(channel) { only_moves(channel, settled, @current) }
   claim if is_new and fields.status(field, text) != :valid { @current == settled }
@@ -301,6 +302,7 @@ pub fn Picker.type_text(edit self, field: Field, text: Str) {
     channels.level(@current, channel) * channel.maximum == number * colors.full
   }
 
+  if @gesture is some(gesture) and gesture.field() != field { return }
   if text == @text(field) { return }
 
   start = if @draft(field) is not none and @gesture is some(gesture) {
@@ -326,14 +328,16 @@ pub fn Picker.leave(edit self, field: Field) {
   claim @draft(field) is none and identical(@drag(), (old self).drag())
   claim if was_typing or was_keying { @gesture is none } else { identical(self, old self) }
 
-  gesture = @gesture else return
-  is_over = match gesture.input {
-    :dragging(_) => false
-    :keys(channel) => field == :number(channel)
-    :typing(draft) => field == draft.field
-  }
+  if @gesture?.field() == field { @gesture = none }
+}
 
-  if is_over { @gesture = none }
+// The one field that can end this gesture or send it text. A drag has none.
+fn Gesture.field(self) -> Field? {
+  match @input {
+    :dragging(_) => none
+    :keys(channel) => :number(channel)
+    :typing(draft) => draft.field
+  }
 }
 
 fn Picker.draft(self, field: Field) -> read Draft? {
@@ -410,6 +414,13 @@ spec fn Draft.allows(self, color: Hsv) -> Bool {
     :number(channel) => only_moves(channel, @settled, color)
       and (fields.read_number(@text, channel) is :number(_) or color == @settled)
   }
+}
+
+// No control is in use, unless it's this field or its channel's keys.
+internal spec fn Picker.listens_to(self, field: Field) -> Bool {
+  @gesture is none
+    or @draft(field) is not none
+    or (@gesture?.input is some(:keys(channel)) and field == :number(channel))
 }
 
 // For the laws in proved.stet: a run of keys on this channel began at the color of `first`.

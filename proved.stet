@@ -1,4 +1,5 @@
 // Laws about several calls in a row, in terms of what an app can see. Users can't import this.
+// Those about typing begin with no other control in use, since the text is ignored otherwise.
 import ./colorpicker { Channel, Field, Layout, Picker, Point, Rgb, SliderKey, Square }
 import ./controls { is_ordinary, rests_nearest }
 import ./fields
@@ -63,6 +64,8 @@ pub type Visit = leave(Field) | echo(Field) | follow | release(Int) | accept
 
 // A typed color is reported exactly, and stays so whichever controls are visited next.
 pub fn type_and_visit(edit picker: Picker, text: Str, color: Rgb, visits: [Visit]) {
+  proved require picker.listens_to(:hex)
+
   claim if fields.spells(fields.hex_digits(text), color) { picker.color() == color }
 
   picker.type_text(:hex, text)
@@ -112,6 +115,8 @@ pub fn type_and_be_distracted(
   text: Str,
   distractions: [Distraction],
 ) -> Bool {
+  proved require picker.listens_to(field)
+
   claim result
 
   if text == picker.text(field) { return true }
@@ -242,6 +247,8 @@ pub fn press_and_cancel(edit picker: Picker, channel: Channel, keys: [SliderKey]
 // A color that's typed a character at a time is reported exactly. If it's a gray, it has the hue
 // from before the typing, whatever its first three digits stood for.
 pub fn type_slowly(edit picker: Picker, text: Str, color: Rgb) -> Bool {
+  proved require picker.listens_to(:hex)
+
   claim if fields.spells(text.trim_prefix("#").bytes, color) { picker.color() == color and result }
 
   picker.leave(:hex)
@@ -251,7 +258,10 @@ pub fn type_slowly(edit picker: Picker, text: Str, color: Rgb) -> Bool {
       identical(picker, first) or picker.is_typing_from(first, first, :hex)
     }
 
-    picker.type_text(:hex, text.first_bytes(size))
+    // Only the whole text can have all six digits.
+    typed = text.first_bytes(size)
+    prove if text.trim_prefix("#").size <= 6 { fields.hex_digits(typed).size < 6 }
+    picker.type_text(:hex, typed)
   }
 
   picker.type_text(:hex, text)
@@ -261,6 +271,8 @@ pub fn type_slowly(edit picker: Picker, text: Str, color: Rgb) -> Bool {
 // However a field's text is edited, the color works from the last one that was typed with six
 // digits, or else from the one before the typing. Escape undoes all of it.
 pub fn edit_and_cancel(edit picker: Picker, field: Field, texts: [Text]) -> Bool {
+  proved require picker.listens_to(field)
+
   claim result
 
   picker.leave(field)

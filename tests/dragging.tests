@@ -170,6 +170,7 @@ test "a late echo of the color doesn't interrupt a drag or typing" {
   picker.pointer_move(at(30, 200))
   expect picker.color() == rgb(30, 153, 204)
 
+  picker.pointer_up()
   picker.type_text(:hex, "#12")
   expect not picker.follow(sky) and picker.text(:hex) == "#12"
   picker.leave(:hex)

@@ -84,13 +84,18 @@ fn look(picker: Picker) -> Look {
 
 test "each step changes only what it should" (first: Swatch, steps: List<Step>) {
   var picker = Picker(first.color()), accepted = look(picker)
+  var model = Model { activity: :idle, start: look(picker) }
   for step in steps {
     before = look(picker)
     dragged = picker.dragged()
+    model.play(step, picker)
     play(edit picker, step)
     match step {
       :move(_, _) => expect picker.dragged() == dragged
       :up(_) | :leave(_) | :echo_color | :echo_text(_) => expect look(picker) == before
+      :type_hex(_, _) if not model.takes_text(:hex) => expect look(picker) == before
+      :type_number(channel, _) if not model.takes_text(:number(channel)) =>
+        expect look(picker) == before
       :type_hex(swatch, 7) | :choose(swatch) => expect picker.color() == swatch.color()
       :type_number(channel, number) if number <= channel.maximum =>
         expect picker.reading(channel) == number

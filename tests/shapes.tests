@@ -49,7 +49,9 @@ pub data Shade { hue: Degrees, saturation: Percent, value: Percent }
 pub fn Shade.picker(self) -> Picker {
   var picker = Picker(sky)
   picker.type_text(:number(:hue), "{@hue}")
+  picker.leave(:number(:hue))
   picker.type_text(:number(:saturation), "{@saturation}")
+  picker.leave(:number(:saturation))
   picker.type_text(:number(:value), "{@value}")
   picker.leave(:number(:value))
   picker

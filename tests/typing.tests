@@ -83,7 +83,9 @@ test "typing the number that makes a gray keeps the hue from before" {
 test "typed hue, saturation and value are all kept, even where bytes can't hold them" {
   var picker = Picker(sky)
   type_slowly(edit picker, :number(:value), "1")
+  picker.leave(:number(:value))
   type_slowly(edit picker, :number(:hue), "37")
+  picker.leave(:number(:hue))
   type_slowly(edit picker, :number(:saturation), "3")
   picker.leave(:number(:saturation))
   expect texts(picker) == ["#030302", "3", "3", "2", "37", "3", "1"]
