@@ -1,35 +1,24 @@
 # Notes
 
 ## Open questions about the spec
-- **Which color is the "previous" one?** Here it's the color that the picker opened with, until the
-  app accepts another, as in a dialog's old and new swatches. It doesn't follow each drag.
-- **Is there an alpha channel?** The spec names none, so colors are opaque, and four or eight
-  hexadecimal digits aren't a color.
-- **Which channels have sliders?** Here they are red, green, blue, hue, saturation and value (HSV,
-  not HSL), since the ring, square and triangle are all pictures of HSV.
-- **Should `follow` tell a late echo from a change of the app's own?** Here it can't, since it only
-  gets a color. It refuses both during a drag, typing or a run of keys, and the last two go on until
-  `leave`. Afterward it takes both, so an echo that comes that late shows until the next one does.
-  To tell them apart, the app would have to send a serial number back with each color.
-- **Should text be ignored during a drag?** Here typing takes over from it. So if a toolkit reports
-  the app's own update to a field late, that ends the drag. Ignoring it would drop real typing too.
-- **Should typing the number that a field showed change the color?** Here a typed number is exact, so
-  retyping the 89 of a value of 89.4 can move a byte. But replacing the text with itself in one
-  event looks like an echo, so typing 0 over the value of #010101, which shows 0, doesn't give black.
-- **Should a new finger take over a drag whose release was lost?** Here it's taken for a second
-  finger, so the app has to report every release or cancellation, or touch is shut out until
-  something else ends the drag.
+- **Should late text that counted as typing shut out the other fields?** Here it does, as any typing
+  does. But a field that never had the focus is never left, so what I then type elsewhere is
+  ignored, though I've finished with my control (rule 2). README.md tells apps how to stay clear of
+  it. For the picker to rule it out, apps would have to say which field has the focus.
 
 ## Rules that must always hold
 1. Going through black or gray never loses my hue, and going through black never loses my saturation.
    Nor does rounding: a swatch, an echo or hexadecimal text from my own shade area keeps my hue.
-2. A color that I type or choose is reported with exactly those channel values.
+2. A color that I choose is reported with exactly those channel values. Once I've finished with one
+   control, so is a color or number that I type in any field.
 3. Moving from one control to another never changes my color.
 4. A drag stays with the control where it began, and rests at that control's nearest edge.
 5. The control that I'm using sets only its own channels. No other control's rounding comes back to
    move it.
 6. My half-typed text is never rewritten while I type, and is never taken for a color.
-7. I can always get the previous color back, exactly as it was.
+7. I can always get the previous color back, exactly as it was. It's the one that the picker opened
+   with or last accepted.
+8. No text from another field ever moves, ends or rewrites the control that I'm using.
 
 ## Other rules
 - Text that's incomplete or invalid shows the last color that was typed with all six digits, or else
@@ -48,8 +37,9 @@
 - A press goes to the nearest marker in reach, and otherwise to the first control listed under it.
   Of markers that are equally near, the first listed gets it.
 - A drag keeps the shape and place that its control had at the press.
-- A key, typing, a swatch, `accept` or `revert` ends a drag. A second finger or a field losing the
+- A key, a swatch, `accept` or `revert` ends a drag. Text, a second finger or a field losing the
   focus doesn't. Another press by the same finger does, wherever it is, since its release was lost.
-- Typing ends when its own field is left, and a run of keys when its own channel is. Using another
-  control ends them too, but a press that hits no control doesn't.
+- Typing ends when its own field is left, and a run of keys when its own channel is. Another
+  control's key, a press on a control, a swatch, `accept` or `revert` ends them too, but a press
+  that hits no control doesn't.
 - A pointer position that isn't finite is ignored.

@@ -53,12 +53,36 @@ a place that isn't finite, panics, so leave a hidden one out of the layout.
 | `pointer_down(layout, point)`, `pointer_move(point)`, `pointer_up()` | On pointer events. The first returns whether a drag began, so that you can capture the pointer. For touch, pass the finger's id last |
 | `pointer_cancel()` | When the system cancels a pointer, with the finger's id for touch. It undoes that pointer's drag, and nothing else |
 | `press(channel, key)` | On a slider key: `:increase`, `:decrease`, `:page_up`, `:page_down`, `:home` or `:end`. The channel needs no slider, so this also gives keys to a ring or a shade area |
-| `type_text(field, text)` | Whenever a field's text changes. An echo of `text(field)` is ignored, but an older text counts as typing. Hexadecimal has three or six digits, and the `#` is optional |
-| `leave(field)` | On Enter, or when a field, or whatever takes that channel's keys, loses the focus. Typing or a run of keys lasts until then |
+| `type_text(field, text)` | When the user changes a field's text. It's ignored while another control is in use (see "Late text"). Hexadecimal has three or six digits, and the `#` is optional |
+| `leave(field)` | On Enter, or when a field, or whatever takes that channel's keys, loses the focus. Typing or a run of keys lasts until then, so call it before typing begins in another field |
 | `choose(color)` | On a swatch |
 | `follow(color)` | When your app's own copy of the color changes. During a drag, typing or a run of keys, it refuses a different color and returns false, so use `choose` for one that has to win |
 | `cancel()` | On Escape. It undoes the drag, typing or run of keys that's under way |
 | `accept()`, `revert()` | To make the current color the previous one, or to go back to the previous one |
+
+## Late text
+Some toolkits report your own update to a field a moment late, as if it were typed. So during a
+drag, a run of keys or typing, text for any other field is ignored, and isn't kept for later. A drag
+has no field, and ignores all text. A run of keys has its channel's field, where typing takes over.
+
+Older text can't be told from typing if it comes after the control is finished with, or to the field
+that's in use. It then counts as typing: it sets the color back, and until that field is left or
+another control takes over, the other fields are ignored and `follow` refuses other colors. To stay
+clear of that:
+- Call `type_text` only for the user's own edits, if your toolkit has an event for just those.
+- Otherwise, call it only for the field that has the focus. Write `text(field)` to a field only when
+  it shows something else, remember each text that you write, and drop the report of it.
+- When a field gains the focus, call `leave` for each of the others, in case one took late text.
+
+## Other limits
+- `follow` can't tell a late echo from your app's own change. It refuses both while a control is in
+  use and takes both afterward, so an echo that comes that late shows until the next one does.
+- A typed number is exact, so retyping the 89 of a value of 89.4 can move a byte. But text that a
+  field already shows changes nothing, so typing 0 over the value of #010101, which shows 0, doesn't
+  give black.
+- Report every release or cancellation of a pointer. A new finger doesn't take over a drag, so a
+  lost release shuts out the other fingers and all typing until something else ends that drag.
+- There's no alpha and no HSL. Four or eight hexadecimal digits aren't a color.
 
 ## What to draw
 | Call | Returns |
@@ -74,8 +98,9 @@ a place that isn't finite, panics, so leave a hidden one out of the layout.
 ## What's proved
 Colors and text:
 - Each of the 16,777,216 colors is reported exactly when it's opened with, chosen or typed, and so
-  is a number that's typed in a channel's field. Dropping the spaces around the digits is only
-  tested.
+  is a number that's typed in a channel's field. For typing, that's whenever no other control is in
+  use. Dropping the spaces around the digits is only tested.
+- During a drag, typing or a run of keys, no text that's sent to another field changes anything.
 - A gray or black that's reached by a swatch, by typing or by a red, green or blue slider has the hue
   from before, and black has the saturation too. So does the triangle's black corner. "Before" is
   before the whole drag, run of keys or typing, so the hue lasts through a gray that's typed a
@@ -86,7 +111,7 @@ Colors and text:
 - A field that's being typed in shows just what was typed. Whenever a field's text stands for a
   color or a reading, it's the current one, and otherwise the color is that one from before.
 - Half-typed text and a run of keys last through pointer moves, presses that hit no control,
-  canceled pointers, `follow`, and leaving or echoing another field.
+  canceled pointers, `follow`, and leaving another field or sending it text.
 - Leaving a field, releasing the pointer, pressing on a marker, or sending the picker its own color
   or text never changes the color.
 - Only `accept` changes the previous color, and `revert` restores it with its hue and saturation.
@@ -97,7 +122,7 @@ Drags and keys:
   two channels of its kind exactly as they were.
 - Moving the pointer never hands a drag to another control, and going back to where it was pressed
   gives the same color again. Other fingers, even canceled ones, can't affect it. Nor can `follow`,
-  `leave` or an echo of the text that a field shows now.
+  `leave` or any field's text.
 - A press goes to the nearest marker within `marker_radius`, or else to the first control listed
   under it. Where the markers are, the distance to them, and which points are on a ring, a triangle
   or a slider are only tested.

@@ -83,3 +83,24 @@ test "text is ignored until the finger that's dragging is canceled" {
   picker.type_text(:hex, "#ff0000")
   expect hex(picker.color()) == "#ff0000"
 }
+
+test "older text that comes to the field in use counts as typing" {
+  var picker = Picker(sky)
+  picker.press(:red, :increase)
+  picker.press(:red, :increase)
+  picker.type_text(:number(:red), "103")
+  expect picker.reading(:red) == 103
+}
+
+test "older text that counted as typing shuts out the other fields until its own is left" {
+  var picker = Picker(sky)
+  picker.choose(rgb(255, 0, 0))
+  picker.type_text(:hex, "#6699cc")
+  picker.type_text(:number(:red), "10")
+  expect picker.color() == sky and not picker.follow(rgb(255, 0, 0))
+
+  picker.leave(:hex)
+  expect picker.color() == sky
+  picker.type_text(:number(:red), "10")
+  expect hex(picker.color()) == "#0a99cc"
+}
