@@ -1,32 +1,43 @@
 # Notes
 
 ## Open questions about the spec
-- **Should late text that counted as typing shut out the other fields?** Here it does, as any typing
-  does. But a field that never had the focus is never left, so what I then type elsewhere is
-  ignored, though I've finished with my control (rule 2). README.md tells apps how to stay clear of
-  it. For the picker to rule it out, apps would have to say which field has the focus.
+None.
 
 ## Rules that must always hold
 1. Going through black or gray never loses my hue, and going through black never loses my saturation.
    Nor does rounding: a swatch, an echo or hexadecimal text from my own shade area keeps my hue.
-2. A color that I choose is reported with exactly those channel values. Once I've finished with one
-   control, so is a color or number that I type in any field.
-3. Moving from one control to another never changes my color.
+2. A color that the picker takes from a swatch is reported with exactly those bytes, opacity
+   included. Once I've finished with one control, so is a color or number that I type in any field.
+3. Moving from one control to another never changes my color or its opacity.
 4. A drag stays with the control where it began, and rests at that control's nearest edge.
 5. The control that I'm using sets only its own channels. No other control's rounding comes back to
    move it.
 6. My half-typed text is never rewritten while I type, and is never taken for a color.
-7. I can always get the previous color back, exactly as it was. It's the one that the picker opened
-   with or last accepted.
+7. I can always get the previous color back, exactly as it was, opacity included. It's the one that
+   the picker opened with or last accepted.
 8. No text from another field ever moves, ends or rewrites the control that I'm using.
+9. The opacity's slider, keys and field never change my red, green, blue, hue or saturation, even
+   through fully clear. No other slider, key, number, ring or shade area changes my opacity.
+10. A picker without opacity is always opaque.
 
 ## Other rules
-- Text that's incomplete or invalid shows the last color that was typed with all six digits, or else
-  the color from before the typing. Three digits are a color for as long as they stand.
+- Text that's incomplete or invalid shows the last color that was typed in full (six or eight
+  digits, or CSS), or else the color from before the typing. Three digits are a color for as long as
+  they stand, and so are four in a picker with opacity.
+- Late text that counts as typing shuts out the other fields, as any typing does.
 - A number that's out of range is invalid, and isn't clamped. Signs and fractions are invalid too.
-- A field that isn't being typed in shows the color as lowercase `#rrggbb`, or as a whole number.
+- A field that isn't being typed in shows a whole number, or the color as lowercase `#rrggbb`. That's
+  `#rrggbbaa` if the opacity's byte isn't 255.
+- The opacity keeps its fraction, and is reported as the nearest byte, with halves going up. A
+  swatch, a copy or a color's text with that same byte leaves the fraction alone. But a number in
+  the opacity's own field is exact, and six digits on the way to eight have already made it opaque.
+- Pasted CSS is opaque if its opacity rounds to 255, so a picker without opacity takes `0.999`.
+- In pasted CSS, a number may have leading zeros and an opacity any number of places. A point needs
+  a digit after it, and a slash needs no spaces. Tabs and line breaks count as spaces.
+- A picker without opacity paints nothing for an opacity slider, and a press goes to whatever is
+  under it. An opacity key, or a swatch that it refuses, doesn't end the control in use.
 - During a drag, some typing or a run of keys, a gray has the hue from when that began (or from the
-  last six-digit color), and not the hue of whatever was passed on the way.
+  last color typed in full), and not the hue of whatever was passed on the way.
 - A very dark or pale color can show different readings depending on what came before, since many
   hues and saturations round to it.
 - A key moves by 1, and a page key by 10. The hue stops at 0 and 360, and only the ring wraps.
