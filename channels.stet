@@ -1,4 +1,4 @@
-// The six numbers that a slider or a field can set, and what setting one does to the rest.
+// The seven numbers that a slider or a field can set, and what setting one does to the rest.
 import ./color { Hsv, Level, Rgb, divide_rounding, full, keeps_what_fits }
 
 // A channel's reading is the whole number that its field shows, from 0 to `maximum`.
@@ -9,6 +9,7 @@ pub table Channel | maximum: Int | is_rgb: Bool {
   hue             | 360          | false
   saturation      | 100          | false
   value           | 100          | false
+  opacity         | 100          | false
 }
 
 pub type SliderKey = increase | decrease | page_up | page_down | home | end
@@ -25,6 +26,7 @@ pub fn level(color: Hsv, channel: Channel) -> Level {
     :hue => color.hue
     :saturation => color.saturation
     :value => color.value
+    :opacity => color.opacity
   }
 }
 
@@ -50,6 +52,7 @@ pub fn with_level(color: Hsv, channel: Channel, to: Level) -> Hsv {
     :hue => Hsv { ..color, hue: to }
     :saturation => Hsv { ..color, saturation: to }
     :value => Hsv { ..color, value: to }
+    :opacity => Hsv { ..color, opacity: to }
   }
 }
 
@@ -63,6 +66,7 @@ pub fn rgb_at(color: Hsv, channel: Channel, to: Level) -> Rgb {
     :hue => Hsv { ..color, hue: to }.rgb()
     :saturation => Hsv { ..color, saturation: to }.rgb()
     :value => Hsv { ..color, value: to }.rgb()
+    :opacity => color.rgb()
   }
 }
 
@@ -81,28 +85,30 @@ pub fn after_key(from: Level, channel: Channel, key: SliderKey) -> Level {
   target.clamp(0, full)
 }
 
-// What a channel's control has to leave alone: the other two channels of its kind, and whatever the
-// new color has no say in.
+// What a channel's control has to leave alone: the other channels of its kind, the opacity, and
+// whatever the new color has no say in.
 pub spec fn only_moves(channel: Channel, before: Hsv, after: Hsv) -> Bool {
   if channel.is_rgb {
     (channel == :red or after.rgb().red == before.rgb().red)
       and (channel == :green or after.rgb().green == before.rgb().green)
       and (channel == :blue or after.rgb().blue == before.rgb().blue)
+      and after.opacity == before.opacity
       and remembers(before, after)
   } else {
     (channel == :hue or after.hue == before.hue)
       and (channel == :saturation or after.saturation == before.saturation)
       and (channel == :value or after.value == before.value)
+      and (channel == :opacity or after.opacity == before.opacity)
   }
 }
 
 // A gray has kept the hue, black has kept the saturation too, and the same color has kept it all.
-// Any other color has kept whatever still fits it.
+// Any other color has kept whatever still fits it. The opacity doesn't come into this.
 pub spec fn remembers(before: Hsv, after: Hsv) -> Bool {
   now = after.rgb()
   is_gray = now.red == now.green and now.green == now.blue
   (not is_gray or after.hue == before.hue)
     and (now != Rgb { red: 0, green: 0, blue: 0 } or after.saturation == before.saturation)
-    and (now != before.rgb() or after == before)
+    and (now != before.rgb() or after == Hsv { ..before, opacity: after.opacity })
     and keeps_what_fits(before, after)
 }

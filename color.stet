@@ -1,7 +1,7 @@
-// Colors as red, green and blue, and as hue, saturation and value.
+// Colors as red, green and blue, and as hue, saturation and value, with an opacity.
 
-// A full turn of hue, or all of a saturation or a value. It's the least number that 360, 100 and
-// 255 all divide, so each whole degree, percent and byte has an exact level.
+// A full turn of hue, or all of a saturation, a value or an opacity. It's the least number that
+// 360, 100 and 255 all divide, so each whole degree, percent and byte has an exact level.
 pub const full = 30_600
 
 // The hue between a primary color and the next secondary one, such as red and yellow.
@@ -13,9 +13,19 @@ pub type Level = Int where 0 <= it <= full
 
 pub data Rgb { red: u8, green: u8, blue: u8 }
 
+// `alpha` is the opacity as a byte, from 0 for clear to 255 for opaque.
+pub data Rgba { red: u8, green: u8, blue: u8, alpha: u8 }
+
 // This says more than an Rgb can, since a gray still has a hue here, and black has a saturation
-// too. Hues of 0 and `full` are both red, and are the two ends of a hue slider.
-pub data Hsv { hue: Level, saturation: Level, value: Level }
+// too. Hues of 0 and `full` are both red, and are the two ends of a hue slider. The opacity is
+// finer than its byte, and has no say in the rest.
+pub data Hsv { hue: Level, saturation: Level, value: Level, opacity: Level }
+
+pub fn Rgb.with_alpha(self, alpha: u8) -> Rgba {
+  Rgba { red: @red, green: @green, blue: @blue, alpha }
+}
+
+pub fn Rgba.rgb(self) -> Rgb { Rgb { red: @red, green: @green, blue: @blue } }
 
 internal fn Rgb.is_gray(self) -> Bool { @red == @green and @green == @blue }
 
@@ -29,10 +39,19 @@ internal fn Hsv.rgb(self) -> Rgb {
   }
 }
 
+internal fn Hsv.rgba(self) -> Rgba { @rgb().with_alpha(alpha_of(@opacity)) }
+
+pub fn alpha_of(opacity: Level) -> u8 {
+  // It's the nearest byte, and a half goes up.
+  claim -full < 2 * (Int(result) * full - opacity * 255) <= full
+
+  u8(divide_rounding(opacity, levels_per_byte))
+}
+
 // Returns exactly this color, with the hue and saturation of `memory` wherever they still fit it.
 // Any hue fits a gray, any saturation fits black, and a dark or pale color has room for several.
 internal fn Rgb.remembering(self, memory: Hsv) -> Hsv {
-  claim result.rgb() == self
+  claim result.rgb() == self and result.opacity == memory.opacity
   claim if memory.rgb() == self { result == memory }
   claim if @is_gray() { result.hue == memory.hue }
   claim if @is_black() { result.saturation == memory.saturation }
@@ -40,7 +59,7 @@ internal fn Rgb.remembering(self, memory: Hsv) -> Hsv {
 
   if memory.rgb() == self { return memory }
 
-  fresh = @hsv()
+  fresh = Hsv { ..@hsv(), opacity: memory.opacity }
   guess = Hsv { ..fresh, hue: memory.hue }
   prove if @is_gray() { guess.rgb() == self }
   prove if @is_black() { Hsv { ..memory, value: 0 }.rgb() == self }
@@ -60,21 +79,27 @@ pub spec fn keeps_what_fits(before: Hsv, after: Hsv) -> Bool {
   }
 }
 
-// Returns exactly this color. A gray gets the hue of red.
+internal fn Rgba.hsv(self) -> Hsv {
+  claim result.rgba() == self
+
+  Hsv { ..@rgb().hsv(), opacity: Int(@alpha) * levels_per_byte }
+}
+
+// Returns exactly this color, opaque. A gray gets the hue of red.
 internal fn Rgb.hsv(self) -> Hsv {
-  claim result.rgb() == self
+  claim result.rgb() == self and result.opacity == full
   claim if @is_gray() { result.saturation == 0 }
   claim if @is_black() { result.value == 0 }
 
   high = max(@red, max(@green, @blue))
   low = min(@red, min(@green, @blue))
   value = Int(high) * levels_per_byte
-  if high == low { return Hsv { hue: 0, saturation: 0, value } }
+  if high == low { return Hsv { hue: 0, saturation: 0, value, opacity: full } }
 
   red = fade_between(high, @red, low)
   green = fade_between(high, @green, low)
   blue = fade_between(high, @blue, low)
-  Hsv { hue: hue_of(red, green, blue), saturation: saturation_of(high, low), value }
+  Hsv { hue: hue_of(red, green, blue), saturation: saturation_of(high, low), value, opacity: full }
 }
 
 // The numbers from `least` to `most`. It's empty if they're the other way around.
@@ -100,6 +125,7 @@ fn Rgb.nearest_shade(self, guess: Hsv, saturations: Span) -> Hsv? {
   require guess.value == Int(max(@red, max(@green, @blue))) * levels_per_byte
 
   claim if result is some(shade) { @fits(shade, guess.hue, saturations) }
+  claim if result is some(shade) { shade.opacity == guess.opacity }
   claim if result is none {
     not any shade: Hsv { @fits(shade, guess.hue, saturations) }
   }

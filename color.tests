@@ -1,7 +1,12 @@
 fn rgb(red: u8, green: u8, blue: u8) -> Rgb { Rgb { red, green, blue } }
 
 fn hsv(degrees: Int, saturation: Int, value: Int) -> Hsv {
-  Hsv { hue: degrees * full / 360, saturation: saturation * full / 100, value: value * full / 100 }
+  Hsv {
+    hue: degrees * full / 360,
+    saturation: saturation * full / 100,
+    value: value * full / 100,
+    opacity: full,
+  }
 }
 
 test "well-known colors convert both ways" {
@@ -43,7 +48,7 @@ fn textbook_rgb(color: Hsv) -> (F64, F64, F64) {
 
 test "each channel is the nearest byte to the textbook's" (saturation: Level, value: Level) {
   for hue in 0..=full by 75 {
-    color = Hsv { hue, saturation, value }
+    color = Hsv { hue, saturation, value, opacity: full }
     (red, green, blue) = textbook_rgb(color)
     expect F64(color.rgb().red).is_near(red, 0.500001)
     expect F64(color.rgb().green).is_near(green, 0.500001)
@@ -71,6 +76,7 @@ test "a color's hue and saturation are the nearest levels to the textbook's" (co
 
 test "a color comes back exactly, whatever is remembered" (color: Rgb, memory: Hsv) {
   expect color.remembering(memory).rgb() == color
+  expect color.remembering(memory).opacity == memory.opacity
 }
 
 test "any shade of the remembered hue keeps it, and the saturation if that's the same" (

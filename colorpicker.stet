@@ -17,6 +17,7 @@ import ./paint
 import ./triangle as triangles
 
 pub type Rgb = colors.Rgb
+pub type Rgba = colors.Rgba
 pub type Channel = channels.Channel
 pub type SliderKey = channels.SliderKey
 pub type Field = fields.Field
@@ -45,15 +46,36 @@ type Drag { control: Control, pointer: Int, grip: Point? }
 // on the way to "#808080" is forgotten, and so is the "30" on the way to a mistaken "300".
 type Draft { field: Field, text: Text, settled: Hsv }
 
-pub type Picker { current: Hsv, accepted: Hsv, gesture: Gesture? }
+pub type Picker { current: Hsv, accepted: Hsv, gesture: Gesture?, pub readonly has_opacity: Bool }
   claim if @gesture is some(gesture) { gesture.allows(@current) }
   claim every pub method except [accept] { @accepted == old @accepted }
+  claim every pub method { @has_opacity == old @has_opacity }
 
-// Opens a picker on a color, which is also its previous color.
+  // A picker without opacity is opaque, and so is any color that it could go back to.
+  claim if not @has_opacity {
+    @current.opacity == colors.full and @accepted.opacity == colors.full
+  }
+  claim if not @has_opacity and @gesture is some(gesture) { gesture.is_opaque() }
+
+// Opens a picker without opacity on a color, which is also its previous color.
 pub fn Picker.new(color: Rgb) -> Picker {
-  claim result.color() == color and result.previous() == color
+  claim result.color() == color and result.previous() == color and not result.has_opacity
 
-  Picker { current: color.hsv(), accepted: color.hsv(), gesture: none }
+  Picker { current: color.hsv(), accepted: color.hsv(), gesture: none, has_opacity: false }
+}
+
+// Opens a picker that has opacity.
+pub fn Picker.with_opacity(color: Rgba) -> Picker {
+  claim result.rgba() == color and result.previous_rgba() == color and result.has_opacity
+
+  Picker { current: color.hsv(), accepted: color.hsv(), gesture: none, has_opacity: true }
+}
+
+// A picker without opacity ignores that channel's slider, keys and field.
+fn Picker.has_channel(self, channel: Channel) -> Bool { @has_opacity or channel != :opacity }
+
+fn Picker.has_control(self, control: Control) -> Bool {
+  control is not :slider(slider) or @has_channel(slider.channel)
 }
 
 // What to draw
@@ -62,6 +84,19 @@ pub fn Picker.color(self) -> Rgb { @current.rgb() }
 
 // The color that the picker opened with, or that was last accepted.
 pub fn Picker.previous(self) -> Rgb { @accepted.rgb() }
+
+// The same two colors, with their opacity.
+pub fn Picker.rgba(self) -> Rgba {
+  claim @has_opacity or result.alpha == 255
+
+  @current.rgba()
+}
+
+pub fn Picker.previous_rgba(self) -> Rgba {
+  claim @has_opacity or result.alpha == 255
+
+  @accepted.rgba()
+}
 
 // The channel as a whole number, from 0 to `channel.maximum`.
 pub fn Picker.reading(self, channel: Channel) -> Int {
@@ -121,7 +156,7 @@ pub fn hex(color: Rgb) -> Text {
 pub fn Picker.pointer_down(edit self, layout: Layout, point: Point, pointer: Int = 0) -> Bool {
   spec is_busy = (old self).drag() is some(drag) and drag.pointer != pointer
   spec was_dragging = (old self).drag() is some(drag) and drag.pointer == pointer
-  spec target = controls.hit(layout, old @current, point)
+  spec target = controls.hit((old self).usable(layout), old @current, point)
 
   claim result == (not is_busy and point.is_finite() and target is not none)
   claim if not result and not was_dragging { identical(self, old self) }
@@ -140,11 +175,16 @@ pub fn Picker.pointer_down(edit self, layout: Layout, point: Point, pointer: Int
   @pointer_up(pointer)
   if @drag() is not none or not point.is_finite() { return false }
 
-  hit = controls.hit(layout, @current, point) else return false
+  hit = controls.hit(@usable(layout), @current, point) else return false
   drag = Drag { control: hit.control, pointer, grip: if hit.is_on_marker { point } else { none } }
   @gesture = Gesture { start: @current, input: :dragging(drag) }
   @current = drag.color_at(@current, point)
   true
+}
+
+// The layout without the controls that this picker ignores, so that they hide nothing under them.
+fn Picker.usable(self, layout: Layout) -> Layout {
+  Layout { ..layout, controls: layout.controls.filter(control => @has_control(control)) }
 }
 
 // Moves the control where this pointer's drag began, wherever the pointer is now. A point that
@@ -236,14 +276,18 @@ pub fn Picker.follow(edit self, color: Rgb) -> Bool {
 // Moves a channel by 1, by 10 or to an end. It stops at the ends, even for the hue.
 pub fn Picker.press(edit self, channel: Channel, key: SliderKey) {
   spec before = (old self).reading(channel)
+  spec is_heard = old @has_opacity or channel != :opacity
 
-  claim @reading(channel) == match key {
-    :increase => min(before + 1, channel.maximum)
-    :decrease => max(before - 1, 0)
-    :page_up => min(before + 10, channel.maximum)
-    :page_down => max(before - 10, 0)
-    :home => 0
-    :end => channel.maximum
+  claim if not is_heard { identical(self, old self) }
+  claim if is_heard {
+    @reading(channel) == match key {
+      :increase => min(before + 1, channel.maximum)
+      :decrease => max(before - 1, 0)
+      :page_up => min(before + 10, channel.maximum)
+      :page_down => max(before - 10, 0)
+      :home => 0
+      :end => channel.maximum
+    }
   }
 
   // A step keeps the fraction that the reading rounds away, unless it's stopped by an end.
@@ -253,7 +297,7 @@ pub fn Picker.press(edit self, channel: Channel, key: SliderKey) {
   }
 
   // Home and End go all the way, and not just to where the reading rounds to an end.
-  claim if key == :home { channels.level(@current, channel) == 0 }
+  claim if is_heard and key == :home { channels.level(@current, channel) == 0 }
   claim if key == :end { channels.level(@current, channel) == colors.full }
 
   claim every other: Channel {
@@ -263,6 +307,8 @@ pub fn Picker.press(edit self, channel: Channel, key: SliderKey) {
   }
 
   claim only_moves(channel, (old self).start_of_keys(channel), @current)
+
+  if not @has_channel(channel) { return }
 
   start = @start_of_keys(channel)
   level = channels.after_key(channels.level(@current, channel), channel, key)
@@ -302,6 +348,7 @@ pub fn Picker.type_text(edit self, field: Field, text: Str) {
     channels.level(@current, channel) * channel.maximum == number * colors.full
   }
 
+  if field is :number(channel) and not @has_channel(channel) { return }
   if @gesture is some(gesture) and gesture.field() != field { return }
   if text == @text(field) { return }
 
@@ -387,7 +434,7 @@ pub fn Picker.accept(edit self) {
   @accepted = @current
 }
 
-// Goes back to the previous color, with the hue and saturation that it had.
+// Goes back to the previous color, with the hue, saturation and opacity that it had.
 pub fn Picker.revert(edit self) {
   claim @current == @accepted and @gesture is none
 
@@ -405,6 +452,15 @@ spec fn Gesture.allows(self, color: Hsv) -> Bool {
   }
 }
 
+// It began opaque, and isn't on the opacity's slider, keys or field.
+spec fn Gesture.is_opaque(self) -> Bool {
+  @start.opacity == colors.full and match @input {
+    :dragging(drag) => drag.control is not :slider(slider) or slider.channel != :opacity
+    :keys(channel) => channel != :opacity
+    :typing(draft) => draft.field != :number(:opacity) and draft.settled.opacity == colors.full
+  }
+}
+
 // The color is the settled one, unless the text is a shorthand or a number, which only move it as
 // far as they have to.
 spec fn Draft.allows(self, color: Hsv) -> Bool {
@@ -416,11 +472,13 @@ spec fn Draft.allows(self, color: Hsv) -> Bool {
   }
 }
 
-// No control is in use, unless it's this field or its channel's keys.
+// The picker has this field, and no control is in use, unless it's this field or its channel's
+// keys.
 internal spec fn Picker.listens_to(self, field: Field) -> Bool {
-  @gesture is none
-    or @draft(field) is not none
-    or (@gesture?.input is some(:keys(channel)) and field == :number(channel))
+  (@has_opacity or field != :number(:opacity))
+    and (@gesture is none
+      or @draft(field) is not none
+      or (@gesture?.input is some(:keys(channel)) and field == :number(channel)))
 }
 
 // For the laws in proved.stet: a run of keys on this channel began at the color of `first`.

@@ -129,7 +129,7 @@ pub fn pick(control: Control, color: Hsv, point: Point) -> Hsv {
     :slider(slider) => channels.with_level(color, slider.channel, level_at(slider, point))
     :square(square) => {
       (across, up) = square.fractions(point)
-      Hsv { hue: color.hue, saturation: nearest_level(across), value: nearest_level(up) }
+      Hsv { ..color, saturation: nearest_level(across), value: nearest_level(up) }
     }
     :ring(ring) => {
       turn = turn_toward(ring.center, point) else return color
@@ -174,9 +174,10 @@ spec fn marker_distance(control: Control, color: Hsv, point: Point) -> F64 {
 pub spec fn stays_with(control: Control, before: Hsv, after: Hsv) -> Bool {
   match control {
     :slider(slider) => only_moves(slider.channel, before, after)
-    :square(_) => after.hue == before.hue
-    :ring(_) => after.saturation == before.saturation and after.value == before.value
+    :square(_) => after.hue == before.hue and after.opacity == before.opacity
+    :ring(_) => only_moves(:hue, before, after)
     :triangle(_) => after.hue == before.hue
+      and after.opacity == before.opacity
       and (after.rgb() != Rgb { red: 0, green: 0, blue: 0 }
         or after.saturation == before.saturation)
   }

@@ -7,7 +7,7 @@ import ./geometry { Point }
 // `offset` runs from 0 to 1. Between two stops, blend red, green and blue evenly, as CSS does.
 pub data Stop { offset: F64, color: Rgb }
 
-pub fn pure_hue(color: Hsv) -> Rgb { Hsv { hue: color.hue, saturation: full, value: full }.rgb() }
+pub fn pure_hue(color: Hsv) -> Rgb { Hsv { ..color, saturation: full, value: full }.rgb() }
 
 pub fn gradient(color: Hsv, channel: Channel) -> List<Stop> {
   if channel == :hue { return List.filled_by(7, i => stop(color, :hue, i * sixth)) }

@@ -1,5 +1,7 @@
 // Plays a short session with a picker, prints its fields after each step, and then draws it.
-import colorpicker { Channel, Control, Layout, Picker, Point, Rgb, Ring, Slider, Square, Triangle }
+import colorpicker {
+  Channel, Control, Layout, Picker, Point, Rgb, Rgba, Ring, Slider, Square, Triangle,
+}
 import ./picture
 
 const center = Point { x: 20, y: 20 }
@@ -23,8 +25,8 @@ fn print_fields(picker: Picker, step: Str) {
 }
 
 fn main() {
-  var picker = Picker(Rgb { red: 102, green: 153, blue: 204 })
-  Console.print("{"".pad_end(44)}   R   G   B   H   S   V")
+  var picker = Picker.with_opacity(Rgba { red: 102, green: 153, blue: 204, alpha: 255 })
+  Console.print("{"".pad_end(44)}   R   G   B   H   S   V   A")
   print_fields(picker, "Open on a blue")
 
   grip = picker.marker(square)
@@ -50,5 +52,5 @@ fn main() {
   Console.print(
     "\nIt was {colorpicker.hex(picker.previous())}, and is now {colorpicker.hex(picker.color())}.\n"
   )
-  for line in picture.lines(picker, layout, 78, 21) { Console.print(line) }
+  for line in picture.lines(picker, layout, 78, 23) { Console.print(line) }
 }

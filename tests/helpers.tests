@@ -1,6 +1,14 @@
-import colorpicker { Channel, Control, Layout, Picker, Point, Rgb, Ring, Slider, Square, Triangle }
+import colorpicker {
+  Channel, Control, Layout, Picker, Point, Rgb, Rgba, Ring, Slider, Square, Triangle,
+}
 
 pub fn rgb(red: u8, green: u8, blue: u8) -> Rgb { Rgb { red, green, blue } }
+
+// A color as it's written in hexadecimal, such as 0x6699cc80.
+pub fn rgba(digits: u32) -> Rgba {
+  [red, green, blue, alpha] = digits.be_bytes()
+  Rgba { red, green, blue, alpha }
+}
 
 // Its hue is 210, its saturation is 50 and its value is 80.
 pub const sky = Rgb { red: 102, green: 153, blue: 204 }
@@ -33,4 +41,17 @@ pub const triangle: Control = :triangle(turning)
 pub const layout = Layout {
   controls: [square, ring, triangle] + Channel.all.map(slider),
   marker_radius: 6,
+}
+
+// The tests of opacity have a layout of their own.
+pub const shades: Control = :square(Square { top_left: at(0, 0), width: 200, height: 200 })
+
+pub const opacity_slider: Control =
+  :slider(Slider { channel: :opacity, from: at(0, 220), to: at(300, 220), thickness: 10 })
+
+pub const opacity_layout = Layout { controls: [shades, opacity_slider], marker_radius: 6 }
+
+pub fn click(edit picker: Picker, point: Point) {
+  expect picker.pointer_down(opacity_layout, point)
+  picker.pointer_up()
 }

@@ -18,7 +18,12 @@ test "each key moves a slider by its step" {
 
 test "keys stop at the ends" {
   channel = each(Channel.all)
-  var picker = Picker(sky)
+  var picker = if channel == :opacity {
+    Picker.with_opacity(sky.with_alpha(128))
+  } else {
+    Picker(sky)
+  }
+
   picker.press(channel, :end)
   picker.press(channel, :increase)
   expect picker.reading(channel) == channel.maximum

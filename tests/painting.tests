@@ -1,4 +1,4 @@
-import colorpicker { Channel, Picker, Rgb, Stop, hex }
+import colorpicker { Channel, Picker, Rgb, Rgba, Stop, hex }
 import ./helpers { at, center, layout, rgb, ring, sky, slider, square, triangle }
 
 fn colors(picker: Picker, channel: Channel) -> Text {
@@ -44,8 +44,8 @@ fn blends_to(stops: [Stop], offset: F64, color: Rgb) -> Bool {
   ].all(((from, to, actual)) => F64(actual).is_near(F64(from) + (F64(to) - F64(from)) * share, 1.0))
 }
 
-test "a track's gradient shows the color that a drag there picks" (color: Rgb, channel: Channel) {
-  var picker = Picker(color)
+test "a track's gradient shows the color that a drag there picks" (color: Rgba, channel: Channel) {
+  var picker = Picker.with_opacity(color)
   stops = picker.gradient(channel)
   y = picker.marker(slider(channel)).y
   _ = picker.pointer_down(layout, picker.marker(slider(channel)))

@@ -1,14 +1,17 @@
 // Generated sessions that mix every control, checked by what the user would see.
-import colorpicker { Channel, Control, Field, Picker, Point, Rgb, SliderKey, hex }
+import colorpicker { Channel, Control, Field, Picker, Point, Rgb, Rgba, SliderKey, hex }
 import ./helpers { at, center, hsv_readings, is_near, layout }
 
-type Place = Int where 0 <= it < 9  // One of the layout's controls.
+type Place = Int where 0 <= it < 10  // One of the layout's controls.
 type Finger = Int where 0 <= it <= 1
 type TypedSize = Int where 0 <= it <= 7  // How much of a color's text has been typed.
 
 // Few enough values that grays and blacks are common.
 type Byte = zero | one | half | top | other(u8)
 data Swatch { red: Byte, green: Byte, blue: Byte }
+
+// The picker has opacity if it opens with one.
+data Opening { swatch: Swatch, alpha: Byte? }
 
 // A point is given by its offset from a marker, so that most presses land on something.
 data Spot { place: Place, right: i8, down: i8 }
@@ -44,6 +47,21 @@ fn Swatch.color(self) -> Rgb {
   Rgb { red: @red.value(), green: @green.value(), blue: @blue.value() }
 }
 
+fn Opening.picker(self) -> Picker {
+  alpha = @alpha else return Picker(@swatch.color())
+  Picker.with_opacity(@swatch.color().with_alpha(alpha.value()))
+}
+
+fn has_channel(picker: Picker, channel: Channel) -> Bool {
+  picker.has_opacity or channel != :opacity
+}
+
+fn controls_of(picker: Picker) -> List<Control> {
+  layout.controls.filter(
+    control => control is not :slider(slider) or has_channel(picker, slider.channel)
+  )
+}
+
 fn Spot.point(self, picker: Picker) -> Point {
   marker = picker.marker(layout.controls[@place])
   at(marker.x + F64(@right) * 0.7, marker.y + F64(@down) * 0.7)
@@ -69,21 +87,21 @@ fn play(edit picker: Picker, step: Step) {
   }
 }
 
-fn after(first: Swatch, steps: [Step]) -> Picker {
-  var picker = Picker(first.color())
+fn after(first: Opening, steps: [Step]) -> Picker {
+  var picker = first.picker()
   for step in steps { play(edit picker, step) }
   picker
 }
 
 // Everything about the color that can be seen, including what only the markers show.
-type Look = (Rgb, (Int, Int, Int), List<Point>)
+type Look = (Rgba, (Int, Int, Int), List<Point>)
 
 fn look(picker: Picker) -> Look {
-  (picker.color(), hsv_readings(picker), layout.controls.map(control => picker.marker(control)))
+  (picker.rgba(), hsv_readings(picker), layout.controls.map(control => picker.marker(control)))
 }
 
-test "each step changes only what it should" (first: Swatch, steps: List<Step>) {
-  var picker = Picker(first.color()), accepted = look(picker)
+test "each step changes only what it should" (first: Opening, steps: List<Step>) {
+  var picker = first.picker(), accepted = look(picker)
   var model = Model { activity: :idle, start: look(picker) }
   for step in steps {
     before = look(picker)
@@ -93,6 +111,8 @@ test "each step changes only what it should" (first: Swatch, steps: List<Step>) 
     match step {
       :move(_, _) => expect picker.dragged() == dragged
       :up(_) | :leave(_) | :echo_color | :echo_text(_) => expect look(picker) == before
+      :press(channel, _) | :type_number(channel, _) if not has_channel(picker, channel) =>
+        expect look(picker) == before
       :type_hex(_, _) if not model.takes_text(:hex) => expect look(picker) == before
       :type_number(channel, _) if not model.takes_text(:number(channel)) =>
         expect look(picker) == before
@@ -104,7 +124,33 @@ test "each step changes only what it should" (first: Swatch, steps: List<Step>) 
       else => {}
     }
 
-    expect picker.previous() == accepted.0
+    expect picker.previous_rgba() == accepted.0 and picker.previous() == accepted.0.rgb()
+  }
+}
+
+test "the opacity and the rest of the color leave each other alone" (
+  first: Opening,
+  steps: List<Step>,
+) {
+  opacity = helpers.slider(:opacity)
+  var picker = first.picker()
+  for step in steps {
+    before = copy picker
+    play(edit picker, step)
+    if not picker.has_opacity { expect picker.marker(opacity) == at(100, 320) }
+
+    is_on_opacity = match step {
+      :down(_, _) | :move(_, _) => picker.dragged() == opacity
+      :press(channel, _) | :type_number(channel, _) => channel == :opacity
+      :choose(_) | :follow(_) => false
+      else => continue
+    }
+
+    for control in layout.controls {
+      if (control == opacity) != is_on_opacity {
+        expect picker.marker(control) == before.marker(control)
+      }
+    }
   }
 }
 
@@ -145,6 +191,7 @@ fn Model.play(edit self, step: Step, picker: Picker) {
       if is_on_control(picker, spot.point(picker)) { @begin(:dragging(finger), picker) }
     }
     :up(finger) | :cancel_pointer(finger) => if @activity == :dragging(finger) { @activity = :idle }
+    :press(channel, _) | :type_number(channel, _) if not has_channel(picker, channel) => {}
     :press(channel, _) => @begin(:keying(channel), picker)
     :type_hex(swatch, size) => @type_text(:hex, hex(swatch.color())[..size], picker)
     :type_number(channel, number) => @type_text(:number(channel), "{number}", picker)
@@ -159,7 +206,7 @@ fn Model.play(edit self, step: Step, picker: Picker) {
 }
 
 fn is_on_control(picker: Picker, point: Point) -> Bool {
-  layout.controls.any(
+  controls_of(picker).any(
     control => picker.color_at(control, point) is not none
       or is_near(picker.marker(control), point, layout.marker_radius)
   )
@@ -173,10 +220,10 @@ fn tidy_text(picker: Picker, field: Field) -> Text {
 const fields: List<Field> = [Field.hex] + Channel.all.map(channel => Field.number(channel))
 
 test "a drag, typing or a run of keys lasts just as long as it should" (
-  first: Swatch,
+  first: Opening,
   steps: List<Step>,
 ) {
-  var picker = Picker(first.color())
+  var picker = first.picker()
   var model = Model { activity: :idle, start: look(picker) }
   for step in steps {
     model.play(step, picker)
@@ -197,11 +244,11 @@ test "a drag, typing or a run of keys lasts just as long as it should" (
 }
 
 test "follow acts as a swatch, except during a drag, typing or a run of keys" (
-  first: Swatch,
+  first: Opening,
   steps: List<Step>,
   sent: Swatch,
 ) {
-  var picker = Picker(first.color())
+  var picker = first.picker()
   var model = Model { activity: :idle, start: look(picker) }
   for step in steps {
     model.play(step, picker)
@@ -216,10 +263,10 @@ test "follow acts as a swatch, except during a drag, typing or a run of keys" (
 }
 
 test "no text that another field ever showed disturbs the control in use" (
-  first: Swatch,
+  first: Opening,
   steps: List<Step>,
 ) {
-  var picker = Picker(first.color()), echoed = Picker(first.color())
+  var picker = first.picker(), echoed = first.picker()
   var model = Model { activity: :idle, start: look(picker) }
   var shown = Set<(Field, Text)>()
   for step in steps {
@@ -237,13 +284,13 @@ test "no text that another field ever showed disturbs the control in use" (
 }
 
 test "once a control is finished with, what's typed in any field is reported exactly" (
-  first: Swatch,
+  first: Opening,
   steps: List<Step>,
   typed: Swatch,
   channel: Channel,
   number: u16,
 ) {
-  var picker = Picker(first.color())
+  var picker = first.picker()
   var model = Model { activity: :idle, start: look(picker) }
   for step in steps {
     model.play(step, picker)
@@ -263,12 +310,12 @@ test "once a control is finished with, what's typed in any field is reported exa
 
   reading = Int(number) % (channel.maximum + 1)
   picker.type_text(:number(channel), "{reading}")
-  expect picker.reading(channel) == reading
+  expect picker.reading(channel) == if has_channel(picker, channel) { reading } else { 100 }
 }
 
-test "every marker sits on the current color" (first: Swatch, steps: List<Step>) {
+test "every marker sits on the current color" (first: Opening, steps: List<Step>) {
   picker = after(first, steps)
-  for control in layout.controls {
+  for control in controls_of(picker) {
     // A marker on an edge may be a float's width outside, so this looks just around it.
     marker = picker.marker(control)
     around = [
@@ -287,11 +334,11 @@ test "every marker sits on the current color" (first: Swatch, steps: List<Step>)
   }
 }
 
-test "clicking every marker in turn changes nothing" (first: Swatch, steps: List<Step>) {
+test "clicking every marker in turn changes nothing" (first: Opening, steps: List<Step>) {
   var picker = after(first, steps)
   for finger in 0..=1 { picker.pointer_up(finger) }
   before = look(picker)
-  for control in layout.controls {
+  for control in controls_of(picker) {
     // A real pointer is on a whole pixel, and not at the marker's exact center.
     pixel = at(picker.marker(control).x.round(), picker.marker(control).y.round())
     expect picker.pointer_down(layout, pixel) and picker.dragged() == control
@@ -318,8 +365,9 @@ fn resting_place(control: Control, pointer: Point) -> Point? {
 }
 
 test "a marker rests at its control's nearest point to the pointer" (path: List<(i16, i16)>) {
-  var picker = Picker(Rgb { red: 250, green: 240, blue: 200 })
-  press = each(at(50, 100), at(590, 100), at(20, 200), at(200, 260), at(90, 280), at(5, 300))
+  var picker = Picker.with_opacity(Rgba { red: 250, green: 240, blue: 200, alpha: 255 })
+  press =
+    each(at(50, 100), at(590, 100), at(20, 200), at(200, 260), at(90, 280), at(5, 300), at(5, 320))
   expect picker.pointer_down(layout, press)
   control = picker.dragged() else panic("the press began a drag")
   for (x, y) in path {

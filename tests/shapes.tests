@@ -44,16 +44,18 @@ pub fn Shape.surroundings(self, unit: F64 = 1.0) -> List<Point> {
 }
 
 // A color whose readings are all exact, so that they say just where its markers belong.
-pub data Shade { hue: Degrees, saturation: Percent, value: Percent }
+pub data Shade { hue: Degrees, saturation: Percent, value: Percent, opacity: Percent }
 
 pub fn Shade.picker(self) -> Picker {
-  var picker = Picker(sky)
+  var picker = Picker.with_opacity(sky.with_alpha(255))
   picker.type_text(:number(:hue), "{@hue}")
   picker.leave(:number(:hue))
   picker.type_text(:number(:saturation), "{@saturation}")
   picker.leave(:number(:saturation))
   picker.type_text(:number(:value), "{@value}")
   picker.leave(:number(:value))
+  picker.type_text(:number(:opacity), "{@opacity}")
+  picker.leave(:number(:opacity))
   picker
 }
 

@@ -17,11 +17,11 @@ fn texts(picker: Picker) -> List<Text> {
 
 test "the other fields follow the one that's typed in, which is tidied when it's left" {
   var picker = Picker(sky)
-  expect texts(picker) == ["#6699cc", "102", "153", "204", "210", "50", "80"]
+  expect texts(picker) == ["#6699cc", "102", "153", "204", "210", "50", "80", "100"]
   type_slowly(edit picker, :hex, "F80")
-  expect texts(picker) == ["F80", "255", "136", "0", "32", "100", "100"]
+  expect texts(picker) == ["F80", "255", "136", "0", "32", "100", "100", "100"]
   picker.leave(:hex)
-  expect texts(picker) == ["#ff8800", "255", "136", "0", "32", "100", "100"]
+  expect texts(picker) == ["#ff8800", "255", "136", "0", "32", "100", "100", "100"]
 }
 
 test "a typed color survives a visit to every other field" (red: u8, green: u8, blue: u8) {
@@ -88,7 +88,7 @@ test "typed hue, saturation and value are all kept, even where bytes can't hold 
   picker.leave(:number(:hue))
   type_slowly(edit picker, :number(:saturation), "3")
   picker.leave(:number(:saturation))
-  expect texts(picker) == ["#030302", "3", "3", "2", "37", "3", "1"]
+  expect texts(picker) == ["#030302", "3", "3", "2", "37", "3", "1", "100"]
 }
 
 test "another control takes over from half-typed text" {
