@@ -112,3 +112,8 @@ pub spec fn remembers(before: Hsv, after: Hsv) -> Bool {
     and (now != before.rgb() or after == Hsv { ..before, opacity: after.opacity })
     and keeps_what_fits(before, after)
 }
+
+// The opacity hasn't moved at all, unless its byte has.
+pub spec fn remembers_opacity(before: Hsv, after: Hsv) -> Bool {
+  after.rgba().alpha != before.rgba().alpha or after.opacity == before.opacity
+}

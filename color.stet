@@ -68,6 +68,16 @@ internal fn Rgb.remembering(self, memory: Hsv) -> Hsv {
   @nearest_shade(guess, same_saturation) else @nearest_shade(guess, all_levels) else fresh
 }
 
+// The same, but with an opacity, which keeps the fraction of `memory` if that rounds to this byte.
+internal fn Rgba.remembering(self, memory: Hsv) -> Hsv {
+  claim result.rgba() == self
+  claim if memory.rgba().alpha == @alpha { result.opacity == memory.opacity }
+
+  is_same = alpha_of(memory.opacity) == @alpha
+  opacity = if is_same { memory.opacity } else { Int(@alpha) * levels_per_byte }
+  Hsv { ..@rgb().remembering(memory), opacity }
+}
+
 // The hue has changed only if no shade of it rounds to the new color. While it stays, so does the
 // saturation, if any value would do.
 pub spec fn keeps_what_fits(before: Hsv, after: Hsv) -> Bool {

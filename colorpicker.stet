@@ -8,7 +8,7 @@ pub module
 
 must not panic
 
-import ./channels { only_moves, remembers }
+import ./channels { only_moves, remembers, remembers_opacity }
 import ./color as colors { Hsv }
 import ./controls { stays_with }
 import ./fields { is_shown_by }
@@ -246,19 +246,34 @@ fn Drag.color_at(self, start: Hsv, point: Point) -> Hsv {
 
 // Swatches
 
-// Takes a swatch's color.
+// Takes a swatch's color, and leaves the opacity alone.
 pub fn Picker.choose(edit self, color: Rgb) {
   claim @color() == color and remembers(old @current, @current)
-  claim @gesture is none
+  claim @current.opacity == old @current.opacity and @gesture is none
 
   @gesture = none
   @current = color.remembering(@current)
+}
+
+// Takes a swatch that has an opacity. A picker without opacity refuses one that isn't opaque, and
+// returns false.
+pub fn Picker.choose_rgba(edit self, color: Rgba) -> Bool {
+  claim result == (@has_opacity or color.alpha == 255)
+  claim if result { @rgba() == color and @gesture is none } else { identical(self, old self) }
+  claim remembers(old @current, @current) and remembers_opacity(old @current, @current)
+
+  if not @has_opacity and color.alpha != 255 { return false }
+
+  @gesture = none
+  @current = color.remembering(@current)
+  true
 }
 
 // Follows a color that the app keeps elsewhere, and returns whether the picker now has it. Unlike
 // `choose`, it never interrupts a drag, typing or a run of keys, since it may be their late echo.
 pub fn Picker.follow(edit self, color: Rgb) -> Bool {
   claim result == (@color() == color) and remembers(old @current, @current)
+  claim @current.opacity == old @current.opacity
   claim if old @gesture is not none or color == (old self).color() {
     identical(self, old self)
   } else {
@@ -269,6 +284,23 @@ pub fn Picker.follow(edit self, color: Rgb) -> Bool {
   if @gesture is not none { return false }
   @choose(color)
   true
+}
+
+// The same, for a copy that has an opacity. One that differs only in that is a different color.
+pub fn Picker.follow_rgba(edit self, color: Rgba) -> Bool {
+  spec is_refused = old @gesture is not none or (not old @has_opacity and color.alpha != 255)
+
+  claim result == (@rgba() == color)
+  claim remembers(old @current, @current) and remembers_opacity(old @current, @current)
+  claim if is_refused or color == (old self).rgba() {
+    identical(self, old self)
+  } else {
+    result and @gesture is none
+  }
+
+  if color == @rgba() { return true }
+  if @gesture is not none { return false }
+  @choose_rgba(color)
 }
 
 // Keys

@@ -1,6 +1,6 @@
 // Laws about several calls in a row, in terms of what an app can see. Users can't import this.
 // Those about typing begin with no other control in use, since the text is ignored otherwise.
-import ./colorpicker { Channel, Field, Layout, Picker, Point, Rgb, SliderKey, Square }
+import ./colorpicker { Channel, Field, Layout, Picker, Point, Rgb, Rgba, SliderKey, Square }
 import ./controls { is_ordinary, rests_nearest }
 import ./fields
 import ./geometry { distance }
@@ -90,6 +90,7 @@ pub type Distraction =
   | echo(Field)
   | text(Field, Text)
   | follow(Rgb)
+  | follow_rgba(Rgba)
 
 // Returns whether it began a drag.
 fn distract(edit picker: Picker, layout: Layout, distraction: Distraction) -> Bool {
@@ -102,6 +103,7 @@ fn distract(edit picker: Picker, layout: Layout, distraction: Distraction) -> Bo
     :echo(field) => picker.type_text(field, picker.text(field))
     :text(field, text) => picker.type_text(field, text)
     :follow(color) => _ = picker.follow(color)
+    :follow_rgba(color) => _ = picker.follow_rgba(color)
   }
 
   false

@@ -26,7 +26,9 @@ type Step =
   | type_number(Channel, u8)
   | leave(Field)
   | choose(Swatch)
+  | choose_rgba(Swatch, Byte)
   | follow(Swatch)
+  | follow_rgba(Swatch, Byte)
   | echo_color
   | echo_text(Field)
   | cancel
@@ -47,14 +49,18 @@ fn Swatch.color(self) -> Rgb {
   Rgb { red: @red.value(), green: @green.value(), blue: @blue.value() }
 }
 
+fn Swatch.rgba(self, alpha: Byte) -> Rgba { @color().with_alpha(alpha.value()) }
+
 fn Opening.picker(self) -> Picker {
   alpha = @alpha else return Picker(@swatch.color())
-  Picker.with_opacity(@swatch.color().with_alpha(alpha.value()))
+  Picker.with_opacity(@swatch.rgba(alpha))
 }
 
 fn has_channel(picker: Picker, channel: Channel) -> Bool {
   picker.has_opacity or channel != :opacity
 }
+
+fn takes_alpha(picker: Picker, alpha: Byte) -> Bool { picker.has_opacity or alpha.value() == 255 }
 
 fn controls_of(picker: Picker) -> List<Control> {
   layout.controls.filter(
@@ -79,7 +85,10 @@ fn play(edit picker: Picker, step: Step) {
     :leave(field) => picker.leave(field)
     :choose(swatch) => picker.choose(swatch.color())
     :follow(swatch) => _ = picker.follow(swatch.color())
-    :echo_color => expect picker.follow(picker.color())
+    :choose_rgba(swatch, alpha) =>
+      expect picker.choose_rgba(swatch.rgba(alpha)) == takes_alpha(picker, alpha)
+    :follow_rgba(swatch, alpha) => _ = picker.follow_rgba(swatch.rgba(alpha))
+    :echo_color => expect picker.follow(picker.color()) and picker.follow_rgba(picker.rgba())
     :echo_text(field) => picker.type_text(field, picker.text(field))
     :cancel => _ = picker.cancel()
     :accept => picker.accept()
@@ -119,6 +128,8 @@ test "each step changes only what it should" (first: Opening, steps: List<Step>)
       :type_hex(swatch, 7) | :choose(swatch) => expect picker.color() == swatch.color()
       :type_number(channel, number) if number <= channel.maximum =>
         expect picker.reading(channel) == number
+      :choose_rgba(_, alpha) if not takes_alpha(picker, alpha) => expect look(picker) == before
+      :choose_rgba(swatch, alpha) => expect picker.rgba() == swatch.rgba(alpha)
       :accept => accepted = before
       :revert => expect look(picker) == accepted
       else => {}
@@ -143,6 +154,8 @@ test "the opacity and the rest of the color leave each other alone" (
       :down(_, _) | :move(_, _) => picker.dragged() == opacity
       :press(channel, _) | :type_number(channel, _) => channel == :opacity
       :choose(_) | :follow(_) => false
+      :choose_rgba(_, alpha) | :follow_rgba(_, alpha) if alpha.value() == before.rgba().alpha =>
+        false
       else => continue
     }
 
@@ -201,7 +214,8 @@ fn Model.play(edit self, step: Step, picker: Picker) {
       else => {}
     }
     :choose(_) | :cancel | :accept | :revert => @activity = :idle
-    :move(_, _) | :follow(_) | :echo_color | :echo_text(_) => {}
+    :choose_rgba(_, alpha) => if takes_alpha(picker, alpha) { @activity = :idle }
+    :move(_, _) | :follow(_) | :follow_rgba(_, _) | :echo_color | :echo_text(_) => {}
   }
 }
 
@@ -247,6 +261,7 @@ test "follow acts as a swatch, except during a drag, typing or a run of keys" (
   first: Opening,
   steps: List<Step>,
   sent: Swatch,
+  alpha: Byte?,
 ) {
   var picker = first.picker()
   var model = Model { activity: :idle, start: look(picker) }
@@ -255,8 +270,14 @@ test "follow acts as a swatch, except during a drag, typing or a run of keys" (
     play(edit picker, step)
 
     var followed = copy picker, expected = copy picker
-    if model.activity == :idle { expected.choose(sent.color()) }
-    expect followed.follow(sent.color()) == (expected.color() == sent.color())
+    if alpha is some(byte) {
+      if model.activity == :idle { _ = expected.choose_rgba(sent.rgba(byte)) }
+      expect followed.follow_rgba(sent.rgba(byte)) == (expected.rgba() == sent.rgba(byte))
+    } else {
+      if model.activity == :idle { expected.choose(sent.color()) }
+      expect followed.follow(sent.color()) == (expected.color() == sent.color())
+    }
+
     expect look(followed) == look(expected) and followed.dragged() == picker.dragged()
     expect fields.all(field => followed.text(field) == expected.text(field))
   }

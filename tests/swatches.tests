@@ -1,5 +1,7 @@
 import colorpicker { Picker }
-import ./helpers { at, hsv_readings, rgb, sky, square }
+import ./helpers {
+  at, click, hsv_readings, is_near, opacity_layout, opacity_slider, rgb, rgba, sky, square,
+}
 
 test "a swatch sets every channel, and leaves the previous color" {
   var picker = Picker(sky)
@@ -45,4 +47,44 @@ test "following the app's color waits until a run of keys is over" {
   picker.leave(:number(:value))
   expect picker.follow(rgb(1, 2, 3))
   expect not picker.cancel() and picker.color() == rgb(1, 2, 3)
+}
+
+test "a swatch moves the opacity only if it has another byte for it" {
+  var picker = Picker.with_opacity(rgba(0x6699ccff))
+  click(edit picker, at(151, 220))
+  expect picker.rgba() == rgba(0x6699cc80)
+  expect picker.choose_rgba(rgba(0xff000080)) and picker.rgba() == rgba(0xff000080)
+  expect is_near(picker.marker(opacity_slider), at(151, 220))
+  picker.choose(rgb(0, 255, 0))
+  expect picker.rgba() == rgba(0x00ff0080) and is_near(picker.marker(opacity_slider), at(151, 220))
+
+  expect picker.choose_rgba(rgba(0x00000000))
+  expect hsv_readings(picker) == (120, 100, 0) and picker.reading(:opacity) == 0
+  picker.revert()
+  expect picker.rgba() == rgba(0x6699ccff)
+}
+
+test "a copy that differs only in opacity waits until a drag is over" {
+  var picker = Picker.with_opacity(rgba(0x6699ccff))
+  expect picker.pointer_down(opacity_layout, at(150, 220))
+  expect not picker.follow_rgba(rgba(0x6699cc40))
+  picker.type_text(:hex, "#6699cc40")
+  expect picker.follow_rgba(rgba(0x6699cc80)) and picker.follow(sky)
+  expect picker.dragged() == opacity_slider and picker.marker(opacity_slider) == at(150, 220)
+
+  picker.pointer_cancel()
+  expect picker.rgba() == rgba(0x6699ccff)
+  expect picker.follow_rgba(rgba(0x6699cc40)) and picker.rgba() == rgba(0x6699cc40)
+}
+
+test "a picker without opacity refuses a swatch or a copy that isn't opaque" {
+  var picker = Picker(sky)
+  color = rgba(each(0xff000080, 0x6699ccfe))
+  expect not picker.follow_rgba(color) and not picker.choose_rgba(color)
+  picker.type_text(:hex, "#12")
+  expect not picker.choose_rgba(color)
+  expect picker.rgba() == rgba(0x6699ccff) and picker.text(:hex) == "#12"
+
+  expect picker.choose_rgba(rgba(0xff0000ff)) and picker.text(:hex) == "#ff0000"
+  expect picker.follow_rgba(rgba(0x00ff00ff)) and picker.text(:hex) == "#00ff00"
 }
