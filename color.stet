@@ -71,7 +71,11 @@ internal fn Rgb.remembering(self, memory: Hsv) -> Hsv {
 // The same, but with an opacity, which keeps the fraction of `memory` if that rounds to this byte.
 internal fn Rgba.remembering(self, memory: Hsv) -> Hsv {
   claim result.rgba() == self
-  claim if memory.rgba().alpha == @alpha { result.opacity == memory.opacity }
+  claim if memory.rgba().alpha == @alpha {
+    result.opacity == memory.opacity
+  } else {
+    result.opacity * 255 == Int(@alpha) * full
+  }
 
   is_same = alpha_of(memory.opacity) == @alpha
   opacity = if is_same { memory.opacity } else { Int(@alpha) * levels_per_byte }

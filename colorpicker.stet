@@ -42,12 +42,12 @@ type Input = dragging(Drag) | keys(Channel) | typing(Draft)
 type Drag { control: Control, pointer: Int, grip: Point? }
 
 // What's in the field that's being typed in. While that isn't valid, the color is `settled`, which
-// is the last one typed with all six digits, or else the one from before the typing. So the "#808"
+// is the last one typed in full, or else the one from before the typing. So the "#808"
 // on the way to "#808080" is forgotten, and so is the "30" on the way to a mistaken "300".
 type Draft { field: Field, text: Text, settled: Hsv }
 
 pub type Picker { current: Hsv, accepted: Hsv, gesture: Gesture?, pub readonly has_opacity: Bool }
-  claim if @gesture is some(gesture) { gesture.allows(@current) }
+  claim if @gesture is some(gesture) { gesture.allows(@current, @has_opacity) }
   claim every pub method except [accept] { @accepted == old @accepted }
   claim every pub method { @has_opacity == old @has_opacity }
 
@@ -130,20 +130,29 @@ pub fn Picker.dragged(self) -> Control? { @drag()?.control }
 
 // What a field should show. While it's being typed in, that's just what was typed.
 pub fn Picker.text(self, field: Field) -> Text {
-  claim is_shown_by(field, result, @current)
-  claim if @draft(field) is none { fields.status(field, result) == :valid }
+  claim is_shown_by(field, result, @current, @has_opacity)
+  claim if @draft(field) is none { fields.status(field, result, @has_opacity) == :valid }
 
   if @draft(field) is some(draft) { return draft.text }
   match field {
-    :hex => fields.hex_text(@color())
+    :hex => fields.hex_text(@rgba())
     :number(channel) => fields.number_text(@reading(channel))
   }
 }
 
-pub fn Picker.text_status(self, field: Field) -> TextStatus { fields.status(field, @text(field)) }
+pub fn Picker.text_status(self, field: Field) -> TextStatus {
+  fields.status(field, @text(field), @has_opacity)
+}
 
 // A color as "#rrggbb", for CSS and SVG.
 pub fn hex(color: Rgb) -> Text {
+  claim fields.stands_for(result, color.with_alpha(255), false)
+
+  fields.hex_text(color.with_alpha(255))
+}
+
+// The same if it's opaque, and otherwise "#rrggbbaa".
+pub fn hex_rgba(color: Rgba) -> Text {
   claim fields.spells(fields.hex_digits(result), color)
 
   fields.hex_text(color)
@@ -367,11 +376,15 @@ pub fn Picker.type_text(edit self, field: Field, text: Str) {
   spec is_new = is_heard and text != (old self).text(field)
   spec settled = (old self).settled(field)
 
-  claim if is_heard { @text(field) == text and is_shown_by(field, text, @current) }
+  claim if is_heard {
+    @text(field) == text and is_shown_by(field, text, @current, @has_opacity)
+  }
+
   claim if not is_new { identical(self, old self) }
   claim if is_new and field is :hex { remembers(settled, @current) }
+  claim if field is :hex { remembers_opacity(old @current, @current) }
   claim if is_new and field is :number(channel) { only_moves(channel, settled, @current) }
-  claim if is_new and fields.status(field, text) != :valid { @current == settled }
+  claim if is_new and fields.status(field, text, @has_opacity) != :valid { @current == settled }
 
   // A number is taken exactly, with no fraction that its reading would hide.
   claim if is_new
@@ -391,7 +404,7 @@ pub fn Picker.type_text(edit self, field: Field, text: Str) {
   }
 
   var draft = Draft { field, text, settled: @settled(field) }
-  color = draft.read()
+  color = draft.read(@has_opacity)
   @current = color
   @gesture = Gesture { start, input: :typing(draft) }
 }
@@ -426,10 +439,10 @@ fn Picker.draft(self, field: Field) -> read Draft? {
 
 fn Picker.settled(self, field: Field) -> Hsv { @draft(field)?.settled else @current }
 
-// Returns the color that the text stands for, and settles on it if it has all six digits.
-fn Draft.read(edit self) -> Hsv {
+// Returns the color that the text stands for, and settles on it if it's typed in full.
+fn Draft.read(edit self, has_opacity: Bool) -> Hsv {
   match @field {
-    :hex => match fields.read_hex(fields.hex_digits(@text)) {
+    :hex => match fields.read_hex(fields.hex_digits(@text), has_opacity) {
       :color(color) => {
         @settled = color.remembering(@settled)
         @settled
@@ -475,12 +488,13 @@ pub fn Picker.revert(edit self) {
 }
 
 // What a gesture may have made of the color that it began with.
-spec fn Gesture.allows(self, color: Hsv) -> Bool {
+spec fn Gesture.allows(self, color: Hsv, has_opacity: Bool) -> Bool {
   match @input {
     :dragging(drag) => stays_with(drag.control, @start, color)
     :keys(channel) => only_moves(channel, @start, color)
       and color == channels.with_level(@start, channel, channels.level(color, channel))
-    :typing(draft) => is_shown_by(draft.field, draft.text, color) and draft.allows(color)
+    :typing(draft) =>
+      is_shown_by(draft.field, draft.text, color, has_opacity) and draft.allows(color, has_opacity)
   }
 }
 
@@ -495,10 +509,13 @@ spec fn Gesture.is_opaque(self) -> Bool {
 
 // The color is the settled one, unless the text is a shorthand or a number, which only move it as
 // far as they have to.
-spec fn Draft.allows(self, color: Hsv) -> Bool {
+spec fn Draft.allows(self, color: Hsv, has_opacity: Bool) -> Bool {
   match @field {
     :hex => remembers(@settled, color)
-      and (fields.read_hex(fields.hex_digits(@text)) is :shorthand(_) or color == @settled)
+      and remembers_opacity(@settled, color)
+      and (color.opacity == @settled.opacity or color.opacity == color.rgba().hsv().opacity)
+      and (fields.read_hex(fields.hex_digits(@text), has_opacity) is :shorthand(_)
+        or color == @settled)
     :number(channel) => only_moves(channel, @settled, color)
       and (fields.read_number(@text, channel) is :number(_) or color == @settled)
   }

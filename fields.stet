@@ -1,22 +1,24 @@
 // Reads and writes the text of the hexadecimal field and the number fields.
 import unicode
 import ./channels { Channel }
-import ./color { Hsv, Rgb }
+import ./color { Hsv, Rgba }
 
 pub type Field = hex | number(Channel)
 
 // Text is incomplete if more digits could finish it, and invalid if none could.
 pub type TextStatus = valid | incomplete | invalid
 
-// A shorthand, such as "#f80", is a color, but may also be the first half of another.
-pub type HexEntry = color(Rgb) | shorthand(Rgb) | incomplete | invalid
+// A shorthand, such as "#f80" or "#f808", is a color, but may also be the first half of another.
+pub type HexEntry = color(Rgba) | shorthand(Rgba) | incomplete | invalid
 pub type NumberEntry = number(Int) | incomplete | invalid
 
-// Writes a color as "#rrggbb".
-pub fn hex_text(color: Rgb) -> Text {
+// Writes a color as "#rrggbb" if it's opaque, and otherwise as "#rrggbbaa".
+pub fn hex_text(color: Rgba) -> Text {
   claim spells(hex_digits(result), color)
+  claim hex_digits(result).size == if color.alpha == 255 { 6 } else { 8 }
 
-  "#{Int(color.red).hex(2)}{Int(color.green).hex(2)}{Int(color.blue).hex(2)}"
+  opaque = "#{Int(color.red).hex(2)}{Int(color.green).hex(2)}{Int(color.blue).hex(2)}"
+  if color.alpha == 255 { opaque } else { "{opaque}{Int(color.alpha).hex(2)}" }
 }
 
 pub fn number_text(number: Size) -> Text {
@@ -28,16 +30,29 @@ pub fn number_text(number: Size) -> Text {
 // What's left of the hexadecimal field's text without the spaces around it and its "#".
 pub fn hex_digits(text: Str) -> [u8] { unicode.trim(text).trim_prefix("#").bytes }
 
-pub fn read_hex(digits: [u8]) -> HexEntry {
-  claim (result is :color(_)) == (digits.size == 6 and are_hex(digits))
-  claim (result is :shorthand(_)) == (digits.size == 3 and are_hex(digits))
+// Four or eight digits end with an opacity, and aren't a color to a picker that has none.
+pub fn read_hex(digits: [u8], has_opacity: Bool) -> HexEntry {
+  claim (result is :color(_))
+    == (are_hex(digits) and (digits.size == 6 or (has_opacity and digits.size == 8)))
+  claim (result is :shorthand(_))
+    == (are_hex(digits) and (digits.size == 3 or (has_opacity and digits.size == 4)))
   claim if result is :color(color) | :shorthand(color) { spells(digits, color) }
 
-  if digits.size > 6 or digits.any(digit => digit.to_digit(16) is none) { return :invalid }
+  longest = if has_opacity { 8 } else { 6 }
+  if digits.size > longest or digits.any(digit => digit.to_digit(16) is none) { return :invalid }
   match digits {
-    [r, g, b] => :shorthand(Rgb { red: byte(r, r), green: byte(g, g), blue: byte(b, b) })
+    [r, g, b] =>
+      :shorthand(Rgba { red: byte(r, r), green: byte(g, g), blue: byte(b, b), alpha: 255 })
+    [r, g, b, a] if has_opacity =>
+      :shorthand(Rgba { red: byte(r, r), green: byte(g, g), blue: byte(b, b), alpha: byte(a, a) })
     [r1, r2, g1, g2, b1, b2] =>
-      :color(Rgb { red: byte(r1, r2), green: byte(g1, g2), blue: byte(b1, b2) })
+      :color(Rgba { red: byte(r1, r2), green: byte(g1, g2), blue: byte(b1, b2), alpha: 255 })
+    [r1, r2, g1, g2, b1, b2, a1, a2] => :color(Rgba {
+      red: byte(r1, r2),
+      green: byte(g1, g2),
+      blue: byte(b1, b2),
+      alpha: byte(a1, a2),
+    })
     else => :incomplete
   }
 }
@@ -62,15 +77,15 @@ pub fn read_number(text: Str, channel: Channel) -> NumberEntry {
   if number <= channel.maximum { :number(number) } else { :invalid }
 }
 
-pub fn status(field: Field, text: Str) -> TextStatus {
+pub fn status(field: Field, text: Str, has_opacity: Bool) -> TextStatus {
   claim (result == :valid) == match field {
-    :hex => are_hex(hex_digits(text)) and hex_digits(text).size is 3 | 6
+    :hex => are_hex(hex_digits(text)) and is_color_size(hex_digits(text).size, has_opacity)
     :number(channel) =>
       unicode.trim(text).bytes.parse_digits(10) is some(number) and number <= channel.maximum
   }
 
   match field {
-    :hex => match read_hex(hex_digits(text)) {
+    :hex => match read_hex(hex_digits(text), has_opacity) {
       :color(_) | :shorthand(_) => :valid
       :incomplete => :incomplete
       :invalid => :invalid
@@ -87,26 +102,38 @@ spec fn are_hex(digits: [u8]) -> Bool {
   every digit in digits { digit_of(digit) < 16 }
 }
 
+spec fn is_color_size(size: Int, has_opacity: Bool) -> Bool {
+  size is 3 | 6 or (has_opacity and size is 4 | 8)
+}
+
 // Whether these digits stand for this color in CSS.
-pub spec fn spells(digits: [u8], color: Rgb) -> Bool {
+pub spec fn spells(digits: [u8], color: Rgba) -> Bool {
   are_hex(digits)
-    and if digits.size == 3 {
+    and if digits.size is 3 | 4 {
       color.red == 17 * digit_of(digits[0])
         and color.green == 17 * digit_of(digits[1])
         and color.blue == 17 * digit_of(digits[2])
+        and color.alpha == if digits.size == 3 { 255 } else { 17 * digit_of(digits[3]) }
     } else {
-      digits.size == 6
+      digits.size is 6 | 8
         and color.red == 16 * digit_of(digits[0]) + digit_of(digits[1])
         and color.green == 16 * digit_of(digits[2]) + digit_of(digits[3])
         and color.blue == 16 * digit_of(digits[4]) + digit_of(digits[5])
+        and color.alpha
+          == if digits.size == 6 { 255 } else { 16 * digit_of(digits[6]) + digit_of(digits[7]) }
     }
 }
 
+// Whether the hexadecimal field's text stands for this color.
+pub spec fn stands_for(text: Str, color: Rgba, has_opacity: Bool) -> Bool {
+  spells(hex_digits(text), color) and is_color_size(hex_digits(text).size, has_opacity)
+}
+
 // If a field's text stands for a color or a reading at all, it's exactly this color's.
-pub spec fn is_shown_by(field: Field, text: Str, color: Hsv) -> Bool {
+pub spec fn is_shown_by(field: Field, text: Str, color: Hsv, has_opacity: Bool) -> Bool {
   match field {
-    :hex => every spelled: Rgb {
-      if spells(hex_digits(text), spelled) { spelled == color.rgb() }
+    :hex => every spelled: Rgba {
+      if stands_for(text, spelled, has_opacity) { spelled == color.rgba() }
     }
     :number(channel) => read_number(text, channel) is not :number(number)
       or number == channels.reading(color, channel)

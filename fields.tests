@@ -1,8 +1,10 @@
 import colors
 
-const orange = Rgb { red: 255, green: 136, blue: 0 }
+const orange = Rgba { red: 255, green: 136, blue: 0, alpha: 255 }
 
-fn read(text: Str) -> HexEntry { read_hex(hex_digits(text)) }
+fn read(text: Str, has_opacity: Bool = false) -> HexEntry {
+  read_hex(hex_digits(text), has_opacity)
+}
 
 test "hexadecimal text may have either case, spaces around it and no #" {
   expect read(each("#ff8800", "FF8800", " #Ff8800\n", "\u{a0}ff8800")) == :color(orange)
@@ -19,12 +21,27 @@ test "text that no more digits could mend is invalid" {
   expect read(text) == :invalid
 }
 
-test "a color's text reads back, here and as CSS" (color: Rgb) {
-  expect read(hex_text(color)) == :color(color)
-  expect colors.parse(hex_text(color)) == colors.rgb(color.red, color.green, color.blue)
+test "with opacity, four or eight digits give one, and three or six are opaque" {
+  expect read("#f80", true) == :shorthand(orange)
+  expect read("#f804", true) == :shorthand(Rgba { ..orange, alpha: 0x44 })
+  expect read(each("#ff8800", "#ff8800ff"), true) == :color(orange)
+  expect read(" FF88004D ", true) == :color(Rgba { ..orange, alpha: 0x4d })
+  expect read(each("#", "#ff", "#ff880", "#ff88004"), true) == :incomplete
+  expect read(each("#ff88004d0", "#ff88004g", "#f80g"), true) == :invalid
 }
 
-expect hex_text(Rgb { red: 0, green: 10, blue: 255 }) == "#000aff"
+test "a color's text reads back, here and as CSS" (color: Rgba) {
+  opaque = Rgba { ..color, alpha: 255 }
+  expect read(hex_text(opaque)) == :color(opaque)
+  expect colors.parse(hex_text(opaque)) == colors.rgb(color.red, color.green, color.blue)
+
+  expect read(hex_text(color), true) == :color(color)
+  expect colors.parse(hex_text(color))
+    == colors.rgb(color.red, color.green, color.blue).with_alpha(color.alpha)
+}
+
+expect hex_text(Rgba { red: 0, green: 10, blue: 255, alpha: 255 }) == "#000aff"
+expect hex_text(Rgba { red: 0, green: 10, blue: 255, alpha: 1 }) == "#000aff01"
 
 test read_number {
   "0", :red                       => :number(0)

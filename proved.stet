@@ -60,13 +60,13 @@ pub fn drag_in_square(
 }
 
 // What happens as someone moves among the controls without using one.
-pub type Visit = leave(Field) | echo(Field) | follow | release(Int) | accept
+pub type Visit = leave(Field) | echo(Field) | follow | follow_rgba | release(Int) | accept
 
 // A typed color is reported exactly, and stays so whichever controls are visited next.
-pub fn type_and_visit(edit picker: Picker, text: Str, color: Rgb, visits: [Visit]) {
+pub fn type_and_visit(edit picker: Picker, text: Str, color: Rgba, visits: [Visit]) {
   proved require picker.listens_to(:hex)
 
-  claim if fields.spells(fields.hex_digits(text), color) { picker.color() == color }
+  claim if fields.stands_for(text, color, picker.has_opacity) { picker.rgba() == color }
 
   picker.type_text(:hex, text)
   for visit in visits {
@@ -74,6 +74,7 @@ pub fn type_and_visit(edit picker: Picker, text: Str, color: Rgb, visits: [Visit
       :leave(field) => picker.leave(field)
       :echo(field) => picker.type_text(field, picker.text(field))
       :follow => _ = picker.follow(picker.color())
+      :follow_rgba => _ = picker.follow_rgba(picker.rgba())
       :release(pointer) => picker.pointer_up(pointer)
       :accept => picker.accept()
     }
@@ -123,7 +124,7 @@ pub fn type_and_be_distracted(
 
   if text == picker.text(field) { return true }
   picker.type_text(field, text)
-  color = picker.color()
+  color = picker.rgba()
   spec typed = picker
   for distraction in distractions {
     invariant identical(picker, typed)
@@ -132,7 +133,7 @@ pub fn type_and_be_distracted(
     if distract(edit picker, layout, distraction) { return true }
   }
 
-  picker.text(field) == text and picker.color() == color
+  picker.text(field) == text and picker.rgba() == color
 }
 
 // So does a run of keys.
@@ -186,14 +187,15 @@ pub fn drag_and_be_distracted(
 }
 
 // The color, with the readings that it alone doesn't settle.
-data Look { color: Rgb, hue: Int, saturation: Int, value: Int }
+data Look { color: Rgba, hue: Int, saturation: Int, value: Int, opacity: Int }
 
 fn look(picker: Picker) -> Look {
   Look {
-    color: picker.color(),
+    color: picker.rgba(),
     hue: picker.reading(:hue),
     saturation: picker.reading(:saturation),
     value: picker.reading(:value),
+    opacity: picker.reading(:opacity),
   }
 }
 
@@ -216,7 +218,7 @@ pub fn step_and_return(edit picker: Picker, channel: Channel, key: SliderKey) ->
 
   // The channel is back at its level, and a run of keys has just one color for each level.
   prove picker.reading(channel) == (old picker).reading(channel)
-  prove if channel.is_rgb { picker.color() == before.color }
+  prove if channel.is_rgb { picker.rgba() == before.color }
   prove if channel.is_rgb { look(picker) == before }
   look(picker) == before
 }
@@ -248,10 +250,14 @@ pub fn press_and_cancel(edit picker: Picker, channel: Channel, keys: [SliderKey]
 
 // A color that's typed a character at a time is reported exactly. If it's a gray, it has the hue
 // from before the typing, whatever its first three digits stood for.
-pub fn type_slowly(edit picker: Picker, text: Str, color: Rgb) -> Bool {
+pub fn type_slowly(edit picker: Picker, text: Str, color: Rgba) -> Bool {
   proved require picker.listens_to(:hex)
 
-  claim if fields.spells(text.trim_prefix("#").bytes, color) { picker.color() == color and result }
+  spec digits = text.trim_prefix("#").bytes
+
+  claim if fields.spells(digits, color) and (picker.has_opacity or digits.size is 3 | 6) {
+    picker.rgba() == color and result
+  }
 
   picker.leave(:hex)
   first = copy picker
@@ -270,8 +276,8 @@ pub fn type_slowly(edit picker: Picker, text: Str, color: Rgb) -> Bool {
   look(picker).remembers(look(first))
 }
 
-// However a field's text is edited, the color works from the last one that was typed with six
-// digits, or else from the one before the typing. Escape undoes all of it.
+// However a field's text is edited, the color works from the last one that was typed in
+// full, or else from the one before the typing. Escape undoes all of it.
 pub fn edit_and_cancel(edit picker: Picker, field: Field, texts: [Text]) -> Bool {
   proved require picker.listens_to(field)
 
@@ -293,7 +299,9 @@ pub fn edit_and_cancel(edit picker: Picker, field: Field, texts: [Text]) -> Bool
 
     is_rgb = field is not :number(channel) or channel.is_rgb
     if is_rgb and not look(picker).remembers(look(settled)) { return false }
-    if field == :hex and fields.read_hex(fields.hex_digits(text)) is :color(_) { settled = picker }
+    if field == :hex and fields.read_hex(fields.hex_digits(text), picker.has_opacity) is :color(_) {
+      settled = picker
+    }
   }
 
   not has_typed or (picker.cancel() and look(picker) == look(first))

@@ -8,6 +8,7 @@ test "a drag on the opacity goes through clear and back, and changes nothing els
   var picker = Picker.with_opacity(rgba(0x6699ccff))
   expect picker.pointer_down(opacity_layout, at(150, 220))
   expect picker.rgba() == rgba(0x6699cc80) and picker.text(:number(:opacity)) == "50"
+  expect picker.text(:hex) == "#6699cc80"
 
   picker.pointer_move(at(-40, 100))
   expect picker.rgba() == rgba(0x6699cc00) and picker.marker(opacity_slider) == at(0, 220)

@@ -1,10 +1,10 @@
 // Generated sessions that mix every control, checked by what the user would see.
-import colorpicker { Channel, Control, Field, Picker, Point, Rgb, Rgba, SliderKey, hex }
+import colorpicker { Channel, Control, Field, Picker, Point, Rgb, Rgba, SliderKey, hex, hex_rgba }
 import ./helpers { at, center, hsv_readings, is_near, layout }
 
 type Place = Int where 0 <= it < 10  // One of the layout's controls.
 type Finger = Int where 0 <= it <= 1
-type TypedSize = Int where 0 <= it <= 7  // How much of a color's text has been typed.
+type TypedSize = Int where 0 <= it <= 9  // How much of a color's text has been typed.
 
 // Few enough values that grays and blacks are common.
 type Byte = zero | one | half | top | other(u8)
@@ -22,7 +22,7 @@ type Step =
   | up(Finger)
   | cancel_pointer(Finger)
   | press(Channel, SliderKey)
-  | type_hex(Swatch, TypedSize)
+  | type_hex(Swatch, Byte, TypedSize)
   | type_number(Channel, u8)
   | leave(Field)
   | choose(Swatch)
@@ -50,6 +50,8 @@ fn Swatch.color(self) -> Rgb {
 }
 
 fn Swatch.rgba(self, alpha: Byte) -> Rgba { @color().with_alpha(alpha.value()) }
+
+fn Swatch.text(self, alpha: Byte) -> Text { hex(@color()) + Int(alpha.value()).hex(2) }
 
 fn Opening.picker(self) -> Picker {
   alpha = @alpha else return Picker(@swatch.color())
@@ -80,7 +82,7 @@ fn play(edit picker: Picker, step: Step) {
     :up(finger) => picker.pointer_up(finger)
     :cancel_pointer(finger) => picker.pointer_cancel(finger)
     :press(channel, key) => picker.press(channel, key)
-    :type_hex(swatch, size) => picker.type_text(:hex, hex(swatch.color())[..size])
+    :type_hex(swatch, alpha, size) => picker.type_text(:hex, swatch.text(alpha)[..size])
     :type_number(channel, number) => picker.type_text(:number(channel), "{number}")
     :leave(field) => picker.leave(field)
     :choose(swatch) => picker.choose(swatch.color())
@@ -122,10 +124,13 @@ test "each step changes only what it should" (first: Opening, steps: List<Step>)
       :up(_) | :leave(_) | :echo_color | :echo_text(_) => expect look(picker) == before
       :press(channel, _) | :type_number(channel, _) if not has_channel(picker, channel) =>
         expect look(picker) == before
-      :type_hex(_, _) if not model.takes_text(:hex) => expect look(picker) == before
+      :type_hex(_, _, _) if not model.takes_text(:hex) => expect look(picker) == before
       :type_number(channel, _) if not model.takes_text(:number(channel)) =>
         expect look(picker) == before
-      :type_hex(swatch, 7) | :choose(swatch) => expect picker.color() == swatch.color()
+      :type_hex(swatch, _, 7) => expect picker.rgba() == swatch.rgba(:top)
+      :type_hex(swatch, alpha, 9) if picker.has_opacity =>
+        expect picker.rgba() == swatch.rgba(alpha)
+      :choose(swatch) => expect picker.color() == swatch.color()
       :type_number(channel, number) if number <= channel.maximum =>
         expect picker.reading(channel) == number
       :choose_rgba(_, alpha) if not takes_alpha(picker, alpha) => expect look(picker) == before
@@ -206,7 +211,7 @@ fn Model.play(edit self, step: Step, picker: Picker) {
     :up(finger) | :cancel_pointer(finger) => if @activity == :dragging(finger) { @activity = :idle }
     :press(channel, _) | :type_number(channel, _) if not has_channel(picker, channel) => {}
     :press(channel, _) => @begin(:keying(channel), picker)
-    :type_hex(swatch, size) => @type_text(:hex, hex(swatch.color())[..size], picker)
+    :type_hex(swatch, alpha, size) => @type_text(:hex, swatch.text(alpha)[..size], picker)
     :type_number(channel, number) => @type_text(:number(channel), "{number}", picker)
     :leave(field) => match @activity {
       :keying(channel) if field == :number(channel) => @activity = :idle
@@ -228,7 +233,7 @@ fn is_on_control(picker: Picker, point: Point) -> Bool {
 
 // What a field shows when it isn't being typed in.
 fn tidy_text(picker: Picker, field: Field) -> Text {
-  if field is :number(channel) { "{picker.reading(channel)}" } else { hex(picker.color()) }
+  if field is :number(channel) { "{picker.reading(channel)}" } else { hex_rgba(picker.rgba()) }
 }
 
 const fields: List<Field> = [Field.hex] + Channel.all.map(channel => Field.number(channel))

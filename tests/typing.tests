@@ -1,5 +1,5 @@
-import colorpicker { Channel, Field, Picker }
-import ./helpers { at, hsv_readings, layout, rgb, sky }
+import colorpicker { Channel, Field, Picker, TextStatus }
+import ./helpers { at, click, hsv_readings, layout, opacity_slider, rgb, rgba, sky }
 
 // Replaces a field's text, a key at a time.
 fn type_slowly(edit picker: Picker, field: Field, text: Str) {
@@ -152,4 +152,51 @@ test "a touch that's canceled to scroll the page doesn't undo a typed color" {
   expect not picker.pointer_down(layout, at(300, 50), 1)
   picker.pointer_cancel(1)
   expect picker.color() == rgb(0x12, 0x34, 0x56) and picker.text(:hex) == "123456"
+}
+
+test "eight digits are typed through two shorthands and an opaque color" {
+  var picker = Picker.with_opacity(rgba(0x6699cc80))
+  steps: List<(Text, TextStatus, u32)> = [
+    ("#", :incomplete, 0x6699cc80),
+    ("#8", :incomplete, 0x6699cc80),
+    ("#80", :incomplete, 0x6699cc80),
+    ("#808", :valid, 0x880088ff),
+    ("#8080", :valid, 0x88008800),
+    ("#80808", :incomplete, 0x6699cc80),
+    ("#808080", :valid, 0x808080ff),
+    ("#8080804", :incomplete, 0x808080ff),
+    ("#80808040", :valid, 0x80808040),
+    ("#808080400", :invalid, 0x80808040),
+  ]
+
+  for (text, status, color) in steps {
+    picker.type_text(:hex, text)
+    expect picker.text_status(:hex) == status and picker.rgba() == rgba(color)
+  }
+
+  expect picker.reading(:hue) == 210 and picker.reading(:opacity) == 25
+  expect picker.cancel() and picker.rgba() == rgba(0x6699cc80)
+}
+
+test "text with the opacity's own byte doesn't move its marker" {
+  (x, text) = each((160.4, "#ff000088"), (160.4, "#f008"), (299.6, "#ff0000"), (299.6, "#f00"))
+  var picker = Picker.with_opacity(rgba(0x6699cc00))
+  click(edit picker, at(x, 220))
+  before = picker.marker(opacity_slider)
+  picker.type_text(:hex, text)
+  expect picker.color() == rgb(255, 0, 0) and picker.marker(opacity_slider) == before
+}
+
+test "four or eight digits aren't a color to a picker without opacity" {
+  (text, status) = each(
+    ("#f008", TextStatus.incomplete),
+    ("#f00f", :incomplete),
+    ("#ff00008", :invalid),
+    ("#ff000080", :invalid),
+    ("#ff0000ff", :invalid),
+  )
+
+  var picker = Picker(sky)
+  picker.type_text(:hex, text)
+  expect picker.text_status(:hex) == status and picker.rgba() == rgba(0x6699ccff)
 }
