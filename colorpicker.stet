@@ -32,6 +32,7 @@ pub type Ring = controls.Ring
 pub type Triangle = controls.Triangle
 pub type Corners = triangles.Corners
 pub type Stop = paint.Stop
+pub type RgbaStop = paint.RgbaStop
 
 // One use of one control. Each of its events works from `start` and not from the event before, so a
 // color that it only passes through leaves no trace.
@@ -115,14 +116,26 @@ pub fn Picker.marker(self, control: Control) -> Point { controls.marker(control,
 pub fn Picker.corners(self, triangle: Triangle) -> Corners { controls.corners(triangle, @current) }
 
 // The stops of a slider's track, from its `from` to its `to`. The hue's are also the ring's.
-pub fn Picker.gradient(self, channel: Channel) -> List<Stop> { paint.gradient(@current, channel) }
+pub fn Picker.gradient(self, channel: Channel) -> List<Stop> {
+  if @has_channel(channel) { paint.gradient(@current, channel) } else { [] }
+}
+
+// The same, with each stop's opacity, which the opacity's own track needs.
+pub fn Picker.gradient_rgba(self, channel: Channel) -> List<RgbaStop> {
+  if @has_channel(channel) { paint.gradient_rgba(@current, channel) } else { [] }
+}
 
 // The color of the square's top right corner, and of the triangle's hue corner.
 pub fn Picker.pure_hue(self) -> Rgb { paint.pure_hue(@current) }
 
 // The color of a control at a point, or none if it isn't there. This is for painting by pixels.
 pub fn Picker.color_at(self, control: Control, point: Point) -> Rgb? {
-  paint.color_at(control, @current, point)
+  if @has_control(control) { paint.color_at(control, @current, point) } else { none }
+}
+
+// The same, with its opacity. Every control but the opacity's slider is opaque.
+pub fn Picker.rgba_at(self, control: Control, point: Point) -> Rgba? {
+  if @has_control(control) { paint.rgba_at(control, @current, point) } else { none }
 }
 
 // The control that's being dragged.

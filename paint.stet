@@ -1,11 +1,12 @@
 // The colors that the controls are painted with.
 import ./channels { Channel }
-import ./color { Hsv, Level, Rgb, full, sixth }
+import ./color { Hsv, Level, Rgb, Rgba, alpha_of, full, sixth }
 import ./controls { Control, fraction }
 import ./geometry { Point }
 
 // `offset` runs from 0 to 1. Between two stops, blend red, green and blue evenly, as CSS does.
 pub data Stop { offset: F64, color: Rgb }
+pub data RgbaStop { offset: F64, color: Rgba }
 
 pub fn pure_hue(color: Hsv) -> Rgb { Hsv { ..color, saturation: full, value: full }.rgb() }
 
@@ -22,6 +23,23 @@ pub fn color_at(control: Control, color: Hsv, point: Point) -> Rgb? {
     :ring(_) => pure_hue(controls.pick(control, color, point))
     :square(_) | :triangle(_) => controls.pick(control, color, point).rgb()
   }
+}
+
+// Only the opacity's track is see-through. It runs from clear to opaque.
+pub fn gradient_rgba(color: Hsv, channel: Channel) -> List<RgbaStop> {
+  gradient(color, channel).map(end => {
+    is_clear = channel == :opacity and end.offset == 0.0
+    RgbaStop { offset: end.offset, color: end.color.with_alpha(if is_clear { 0 } else { 255 }) }
+  })
+}
+
+pub fn rgba_at(control: Control, color: Hsv, point: Point) -> Rgba? {
+  painted = try color_at(control, color, point)
+  if control is :slider(slider) and slider.channel == :opacity {
+    return painted.with_alpha(alpha_of(controls.level_at(slider, point)))
+  }
+
+  painted.with_alpha(255)
 }
 
 fn stop(color: Hsv, channel: Channel, level: Level) -> Stop {

@@ -1,5 +1,7 @@
-import colorpicker { Channel, Picker, Rgb, Rgba, Stop, hex }
-import ./helpers { at, center, layout, rgb, ring, sky, slider, square, triangle }
+import colorpicker { Channel, Picker, Rgb, Rgba, RgbaStop, Stop, hex }
+import ./helpers {
+  at, center, layout, opacity_slider, rgb, rgba, ring, sky, slider, square, triangle,
+}
 
 fn colors(picker: Picker, channel: Channel) -> Text {
   picker.gradient(channel).map(stop => hex(stop.color)).join(" ")
@@ -57,4 +59,48 @@ test "a track's gradient shows the color that a drag there picks" (color: Rgba, 
     expect picker.color_at(slider(channel), point) == shown
     expect picker.gradient(channel) == stops
   }
+}
+
+test "the opacity's track runs from clear to opaque, and red's is opaque" {
+  picker = Picker.with_opacity(rgba(0x6699cc80))
+  expect picker.gradient_rgba(:opacity) == [
+    RgbaStop { offset: 0, color: rgba(0x6699cc00) },
+    RgbaStop { offset: 1, color: rgba(0x6699ccff) },
+  ]
+  expect picker.rgba_at(opacity_slider, at(60, 220)) == rgba(0x6699cc33)
+  expect picker.rgba_at(opacity_slider, at(60, 226)) is none
+  expect picker.gradient_rgba(:red).map(stop => stop.color) == [rgba(0x0099ccff), rgba(0xff99ccff)]
+}
+
+test "the opacity's track shows the color that a drag there picks" (color: Rgba) {
+  var picker = Picker.with_opacity(color)
+  expect picker.pointer_down(helpers.opacity_layout, picker.marker(opacity_slider))
+  for x in 0..=300 {
+    point = at(F64(x), 220)
+    picker.pointer_move(point)
+    expect picker.rgba() == Rgba { ..color, alpha: u8((x * 255 + 150) / 300) }
+    expect picker.rgba_at(opacity_slider, point) == picker.rgba()
+  }
+}
+
+test "every other control is painted opaque, as it is without opacity" (color: Rgba) {
+  (picker, plain) = (Picker.with_opacity(color), Picker(color.rgb()))
+  for channel in Channel.all.filter(channel => channel != :opacity) {
+    expect picker.gradient_rgba(channel) == plain.gradient(channel)
+      .map(stop => RgbaStop { offset: stop.offset, color: stop.color.with_alpha(255) })
+  }
+
+  for control in layout.controls.filter(control => control != slider(:opacity)) {
+    for x in 0..600 by 25 {
+      point = at(F64(x), picker.marker(control).y)
+      expect picker.rgba_at(control, point) == plain.color_at(control, point)?.with_alpha(255)
+    }
+  }
+}
+
+test "a picker without opacity paints no track for it" {
+  picker = Picker(sky)
+  expect picker.gradient(:opacity).is_empty() and picker.gradient_rgba(:opacity).is_empty()
+  expect picker.color_at(opacity_slider, at(60, 220)) is none
+  expect picker.rgba_at(opacity_slider, at(60, 220)) is none
 }
