@@ -159,7 +159,8 @@ pub fn Picker.text_status(self, field: Field) -> TextStatus {
 
 // A color as "#rrggbb", for CSS and SVG.
 pub fn hex(color: Rgb) -> Text {
-  claim fields.stands_for(result, color.with_alpha(255), false)
+  claim fields.spells(fields.hex_digits(result), color.with_alpha(255))
+  claim fields.hex_digits(result).size == 6
 
   fields.hex_text(color.with_alpha(255))
 }
@@ -167,6 +168,7 @@ pub fn hex(color: Rgb) -> Text {
 // The same if it's opaque, and otherwise "#rrggbbaa".
 pub fn hex_rgba(color: Rgba) -> Text {
   claim fields.spells(fields.hex_digits(result), color)
+  claim fields.hex_digits(result).size == if color.alpha == 255 { 6 } else { 8 }
 
   fields.hex_text(color)
 }
@@ -455,7 +457,7 @@ fn Picker.settled(self, field: Field) -> Hsv { @draft(field)?.settled else @curr
 // Returns the color that the text stands for, and settles on it if it's typed in full.
 fn Draft.read(edit self, has_opacity: Bool) -> Hsv {
   match @field {
-    :hex => match fields.read_hex(fields.hex_digits(@text), has_opacity) {
+    :hex => match fields.read_color(@text, has_opacity) {
       :color(color) => {
         @settled = color.remembering(@settled)
         @settled
@@ -527,8 +529,7 @@ spec fn Draft.allows(self, color: Hsv, has_opacity: Bool) -> Bool {
     :hex => remembers(@settled, color)
       and remembers_opacity(@settled, color)
       and (color.opacity == @settled.opacity or color.opacity == color.rgba().hsv().opacity)
-      and (fields.read_hex(fields.hex_digits(@text), has_opacity) is :shorthand(_)
-        or color == @settled)
+      and (fields.read_color(@text, has_opacity) is :shorthand(_) or color == @settled)
     :number(channel) => only_moves(channel, @settled, color)
       and (fields.read_number(@text, channel) is :number(_) or color == @settled)
   }

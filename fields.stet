@@ -2,10 +2,11 @@
 import unicode
 import ./channels { Channel }
 import ./color { Hsv, Rgba }
+import ./css
 
 pub type Field = hex | number(Channel)
 
-// Text is incomplete if more digits could finish it, and invalid if none could.
+// Text is incomplete if more digits could finish it, or if it's CSS whose bracket isn't yet closed.
 pub type TextStatus = valid | incomplete | invalid
 
 // A shorthand, such as "#f80" or "#f808", is a color, but may also be the first half of another.
@@ -30,8 +31,20 @@ pub fn number_text(number: Size) -> Text {
 // What's left of the hexadecimal field's text without the spaces around it and its "#".
 pub fn hex_digits(text: Str) -> [u8] { unicode.trim(text).trim_prefix("#").bytes }
 
+// Reads the hexadecimal field. CSS counts as the six or eight digits that it stands for.
+pub fn read_color(text: Str, has_opacity: Bool) -> HexEntry {
+  entry = read_hex(hex_digits(text), has_opacity)
+  if entry != :invalid { return entry }
+
+  match css.read(unicode.trim(text).bytes) {
+    :color(color) if has_opacity or color.alpha == 255 => :color(color)
+    :incomplete => :incomplete
+    :color(_) | :invalid => :invalid
+  }
+}
+
 // Four or eight digits end with an opacity, and aren't a color to a picker that has none.
-pub fn read_hex(digits: [u8], has_opacity: Bool) -> HexEntry {
+fn read_hex(digits: [u8], has_opacity: Bool) -> HexEntry {
   claim (result is :color(_))
     == (are_hex(digits) and (digits.size == 6 or (has_opacity and digits.size == 8)))
   claim (result is :shorthand(_))
@@ -79,13 +92,15 @@ pub fn read_number(text: Str, channel: Channel) -> NumberEntry {
 
 pub fn status(field: Field, text: Str, has_opacity: Bool) -> TextStatus {
   claim (result == :valid) == match field {
-    :hex => are_hex(hex_digits(text)) and is_color_size(hex_digits(text).size, has_opacity)
+    :hex => (are_hex(hex_digits(text)) and is_color_size(hex_digits(text).size, has_opacity))
+      or (css.read(unicode.trim(text).bytes) is :color(color)
+        and (has_opacity or color.alpha == 255))
     :number(channel) =>
       unicode.trim(text).bytes.parse_digits(10) is some(number) and number <= channel.maximum
   }
 
   match field {
-    :hex => match read_hex(hex_digits(text), has_opacity) {
+    :hex => match read_color(text, has_opacity) {
       :color(_) | :shorthand(_) => :valid
       :incomplete => :incomplete
       :invalid => :invalid
@@ -126,7 +141,8 @@ pub spec fn spells(digits: [u8], color: Rgba) -> Bool {
 
 // Whether the hexadecimal field's text stands for this color.
 pub spec fn stands_for(text: Str, color: Rgba, has_opacity: Bool) -> Bool {
-  spells(hex_digits(text), color) and is_color_size(hex_digits(text).size, has_opacity)
+  (spells(hex_digits(text), color) and is_color_size(hex_digits(text).size, has_opacity))
+    or (css.read(unicode.trim(text).bytes) == :color(color) and (has_opacity or color.alpha == 255))
 }
 
 // If a field's text stands for a color or a reading at all, it's exactly this color's.

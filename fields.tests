@@ -2,9 +2,7 @@ import colors
 
 const orange = Rgba { red: 255, green: 136, blue: 0, alpha: 255 }
 
-fn read(text: Str, has_opacity: Bool = false) -> HexEntry {
-  read_hex(hex_digits(text), has_opacity)
-}
+fn read(text: Str, has_opacity: Bool = false) -> HexEntry { read_color(text, has_opacity) }
 
 test "hexadecimal text may have either case, spaces around it and no #" {
   expect read(each("#ff8800", "FF8800", " #Ff8800\n", "\u{a0}ff8800")) == :color(orange)
@@ -28,6 +26,11 @@ test "with opacity, four or eight digits give one, and three or six are opaque" 
   expect read(" FF88004D ", true) == :color(Rgba { ..orange, alpha: 0x4d })
   expect read(each("#", "#ff", "#ff880", "#ff88004"), true) == :incomplete
   expect read(each("#ff88004d0", "#ff88004g", "#f80g"), true) == :invalid
+}
+
+test "CSS may have spaces around it, but no #" {
+  expect read(" rgb(255 136 0)\n", each(false, true)) == :color(orange)
+  expect read(each("#rgb(255 136 0)", "#r"), each(false, true)) == :invalid
 }
 
 test "a color's text reads back, here and as CSS" (color: Rgba) {

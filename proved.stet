@@ -299,7 +299,7 @@ pub fn edit_and_cancel(edit picker: Picker, field: Field, texts: [Text]) -> Bool
 
     is_rgb = field is not :number(channel) or channel.is_rgb
     if is_rgb and not look(picker).remembers(look(settled)) { return false }
-    if field == :hex and fields.read_hex(fields.hex_digits(text), picker.has_opacity) is :color(_) {
+    if field == :hex and fields.read_color(text, picker.has_opacity) is :color(_) {
       settled = picker
     }
   }
