@@ -21,12 +21,12 @@ fn slider(channel: Channel) -> Control {
 
 fn print_fields(picker: Picker, step: Str) {
   numbers = Channel.all.map(channel => picker.text(:number(channel)).pad_start(4)).join("")
-  Console.print("{step.pad_end(36)}{picker.text(:hex).pad_end(8)}{numbers}")
+  Console.print("{step.pad_end(36)}{picker.text(:hex).pad_end(10)}{numbers}")
 }
 
 fn main() {
   var picker = Picker.with_opacity(Rgba { red: 102, green: 153, blue: 204, alpha: 255 })
-  Console.print("{"".pad_end(44)}   R   G   B   H   S   V   A")
+  Console.print("{"".pad_end(46)}   R   G   B   H   S   V   A")
   print_fields(picker, "Open on a blue")
 
   grip = picker.marker(square)
@@ -46,11 +46,18 @@ fn main() {
   picker.press(:saturation, :end)
   print_fields(picker, "Press End on the saturation")
 
+  picker.leave(:number(:saturation))
+  picker.type_text(:hex, "rgba(255, 136, 0, 0.3)")
+  picker.leave(:hex)
+  print_fields(picker, "Paste rgba(255, 136, 0, 0.3)")
+
+  picker.press(:opacity, :page_up)
+  print_fields(picker, "Press Page Up on the opacity")
+
   picker.choose(Rgb { red: 230, green: 126, blue: 34 })
   print_fields(picker, "Choose an orange swatch")
 
-  Console.print(
-    "\nIt was {colorpicker.hex(picker.previous())}, and is now {colorpicker.hex(picker.color())}.\n"
-  )
+  previous = colorpicker.hex_rgba(picker.previous_rgba())
+  Console.print("\nIt was {previous}, and is now {colorpicker.hex_rgba(picker.rgba())}.\n")
   for line in picture.lines(picker, layout, 78, 23) { Console.print(line) }
 }

@@ -1,5 +1,5 @@
 // Draws a picker in a terminal that has 24-bit color, with two pixels to a character.
-import colorpicker { Layout, Picker, Point, Rgb }
+import colorpicker { Layout, Picker, Point, Rgb, Rgba }
 
 const background = Rgb { red: 32, green: 32, blue: 36 }
 
@@ -24,7 +24,23 @@ fn pixel(picker: Picker, layout: Layout, point: Point) -> Rgb {
     }
   }
 
-  layout.controls.filter_map(control => picker.color_at(control, point)).first() else background
+  painted = layout.controls.filter_map(control => picker.rgba_at(control, point))
+  over_checkerboard(painted.first() else return background, point)
+}
+
+// The squares are a pixel across, since a slider here is only two thick.
+fn over_checkerboard(color: Rgba, point: Point) -> Rgb {
+  is_light = (point.x.floor() + point.y.floor()).floor_mod(2.0) == 0.0
+  gray: u8 = if is_light { 204 } else { 102 }
+  Rgb {
+    red: blend(color.red, gray, color.alpha),
+    green: blend(color.green, gray, color.alpha),
+    blue: blend(color.blue, gray, color.alpha),
+  }
+}
+
+fn blend(over: u8, under: u8, alpha: u8) -> u8 {
+  u8((Int(over) * alpha + Int(under) * (255 - alpha) + 127) / 255)
 }
 
 fn channels(color: Rgb) -> Text { "{color.red};{color.green};{color.blue}" }
