@@ -208,6 +208,11 @@ pub fn Picker.pointer_down(edit self, layout: Layout, point: Point, pointer: Int
 
 // The layout without the controls that this picker ignores, so that they hide nothing under them.
 fn Picker.usable(self, layout: Layout) -> Layout {
+  spec others =
+    layout.controls.filter(control => control is not :slider(slider) or slider.channel != :opacity)
+
+  claim identical(result, if @has_opacity { layout } else { Layout { ..layout, controls: others } })
+
   Layout { ..layout, controls: layout.controls.filter(control => @has_control(control)) }
 }
 

@@ -5,6 +5,8 @@ pub type CssEntry = color(Rgba) | incomplete | invalid
 
 // What's inside the brackets isn't judged until they're closed.
 pub fn read(text: [u8]) -> CssEntry {
+  claim if result is not :invalid { text.size > 0 and text[0] is 'r' | 'R' }
+
   (name, after_name) = text.cut('(')
   if name.is_empty() or not "rgba".bytes.starts_with_no_case_ascii(name) { return :invalid }
   opened = after_name else return :incomplete
@@ -56,10 +58,44 @@ fn read_opacity(text: [u8]) -> u8? {
 fn nearest_byte(whole: Int, places: [u8], opaque: Int) -> u8? {
   require whole >= 0, opaque is 1 | 100, places.all(digit => digit.is_digit())
 
+  // The decimal is exactly `amount / scale` of opaque.
+  spec amount = whole * denominator(places) + numerator(places)
+  spec scale = opaque * denominator(places)
+
+  claim (result is not none) == (amount <= scale)
+  claim if result is some(alpha) { -scale < 2 * (Int(alpha) * scale - amount * 255) <= scale }
+
   if whole > opaque or (whole == opaque and places.any(digit => digit != '0')) { return none }
 
   var carry = 0
-  for digit in reverse places { carry = (Int(digit - '0') * 510 + carry) / 10 }
+  for at, digit in reverse places {
+    invariant 0 <= carry < 510
+    invariant 0
+      <= 510 * numerator(places[at..]) - carry * denominator(places[at..])
+      < denominator(places[at..])
+
+    carry = (Int(digit - '0') * 510 + carry) / 10
+  }
+
   half_bytes = (whole * 510 + carry) / opaque
   u8((half_bytes + 1) / 2)
+}
+
+// The places after a point as a fraction, so that "125" is 125 over 1000.
+spec fn numerator(places: [u8]) -> Int {
+  claim if places.all(digit => digit.is_digit()) {
+    0 <= result < denominator(places) and (result > 0) == places.any(digit => digit != '0')
+  }
+
+  if places.is_empty() {
+    0
+  } else {
+    digit_of(places[0]) * denominator(places[1..]) + numerator(places[1..])
+  }
+}
+
+spec fn denominator(places: [u8]) -> Int {
+  claim result >= 1
+
+  if places.is_empty() { 1 } else { 10 * denominator(places[1..]) }
 }

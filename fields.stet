@@ -19,7 +19,10 @@ pub fn hex_text(color: Rgba) -> Text {
   claim hex_digits(result).size == if color.alpha == 255 { 6 } else { 8 }
 
   opaque = "#{Int(color.red).hex(2)}{Int(color.green).hex(2)}{Int(color.blue).hex(2)}"
-  if color.alpha == 255 { opaque } else { "{opaque}{Int(color.alpha).hex(2)}" }
+  text = if color.alpha == 255 { opaque } else { "{opaque}{Int(color.alpha).hex(2)}" }
+  prove hex_digits(text) == text.bytes[1..]
+  prove spells(text.bytes[1..], color) by { cases color.alpha == 255 }
+  text
 }
 
 pub fn number_text(number: Size) -> Text {

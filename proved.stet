@@ -1,5 +1,6 @@
 // Laws about several calls in a row, in terms of what an app can see. Users can't import this.
 // Those about typing begin with no other control in use, since the text is ignored otherwise.
+import unicode
 import ./colorpicker { Channel, Field, Layout, Picker, Point, Rgb, Rgba, SliderKey, Square }
 import ./controls { is_ordinary, rests_nearest }
 import ./fields
@@ -57,6 +58,36 @@ pub fn drag_in_square(
 
   picker.pointer_move(end)
   square
+}
+
+// A drag on the opacity changes nothing else, and no other drag changes the opacity.
+pub fn drag_one_control(edit picker: Picker, layout: Layout, start: Point, path: [Point]) -> Bool {
+  claim result
+
+  before = look(picker)
+  if not picker.pointer_down(layout, start) { return true }
+  is_opacity = picker.dragged() is some(:slider(slider)) and slider.channel == :opacity
+  for point in path { picker.pointer_move(point) }
+
+  look(picker).keeps_apart(before, is_opacity)
+}
+
+// The same goes for a key, whatever was under way.
+pub fn press_one_key(edit picker: Picker, channel: Channel, key: SliderKey) -> Bool {
+  claim result
+
+  before = look(picker)
+  picker.press(channel, key)
+  look(picker).keeps_apart(before, channel == :opacity)
+}
+
+// And for any text in a channel's field.
+pub fn type_one_number(edit picker: Picker, channel: Channel, text: Str) -> Bool {
+  claim result
+
+  before = look(picker)
+  picker.type_text(:number(channel), text)
+  look(picker).keeps_apart(before, channel == :opacity)
 }
 
 // What happens as someone moves among the controls without using one.
@@ -144,6 +175,8 @@ pub fn press_and_be_distracted(
   key: SliderKey,
   distractions: [Distraction],
 ) -> ProofOnly<Bool> {
+  proved require picker.has_opacity or channel != :opacity
+
   claim result
 
   picker.press(channel, key)
@@ -199,6 +232,14 @@ fn look(picker: Picker) -> Look {
   }
 }
 
+fn Look.keeps_apart(self, before: Look, is_opacity: Bool) -> Bool {
+  if not is_opacity {
+    return @color.alpha == before.color.alpha and @opacity == before.opacity
+  }
+
+  self == Look { ..before, color: before.color.rgb().with_alpha(@color.alpha), opacity: @opacity }
+}
+
 // A key is undone by its opposite, unless it reached the end of its slider.
 pub fn step_and_return(edit picker: Picker, channel: Channel, key: SliderKey) -> Bool {
   claim result
@@ -231,8 +272,10 @@ fn Look.remembers(self, before: Look) -> Bool {
 }
 
 // Whichever colors a run of keys on red, green or blue passes, a gray has the hue that the run
-// began with. On any channel, Escape undoes the whole run.
+// began with. On any channel, Escape undoes the whole run. Keys that are ignored begin none.
 pub fn press_and_cancel(edit picker: Picker, channel: Channel, keys: [SliderKey]) -> Bool {
+  proved require picker.has_opacity or channel != :opacity
+
   claim result
 
   if keys.is_empty() { return true }
@@ -249,30 +292,56 @@ pub fn press_and_cancel(edit picker: Picker, channel: Channel, keys: [SliderKey]
 }
 
 // A color that's typed a character at a time is reported exactly. If it's a gray, it has the hue
-// from before the typing, whatever its first three digits stood for.
+// from before the typing, whatever its first three or four digits stood for. Eight digits begin
+// with a color of six, and `edit_and_cancel` goes on from there.
 pub fn type_slowly(edit picker: Picker, text: Str, color: Rgba) -> Bool {
   proved require picker.listens_to(:hex)
 
   spec digits = text.trim_prefix("#").bytes
+  spec is_color = fields.spells(digits, color) and (old picker.has_opacity or digits.size is 3 | 6)
+  spec is_short = is_color and digits.size <= 6
 
-  claim if fields.spells(digits, color) and (picker.has_opacity or digits.size is 3 | 6) {
-    picker.rgba() == color and result
-  }
+  claim if is_color { picker.rgba() == color }
+  claim if is_short { result }
 
   picker.leave(:hex)
   first = copy picker
   for size in 0..text.size {
-    invariant if text.trim_prefix("#").size <= 6 {
+    invariant picker.listens_to(:hex) and picker.has_opacity == first.has_opacity
+    invariant if is_short {
       identical(picker, first) or picker.is_typing_from(first, first, :hex)
     }
 
     // Only the whole text can have all six digits.
     typed = text.first_bytes(size)
-    prove if text.trim_prefix("#").size <= 6 { fields.hex_digits(typed).size < 6 }
+    prove if is_short { fields.hex_digits(typed).size < 6 }
+    prove if is_short {
+      every byte in text.bytes { byte == '#' or digit_of(byte) < 16 }
+    }
+
+    prove if is_short {
+      every byte in typed.bytes { byte == '#' or digit_of(byte) < 16 }
+    }
+
+    prove if is_short {
+      every byte in unicode.trim(typed).bytes { byte == '#' or digit_of(byte) < 16 }
+    }
+
+    prove if is_short {
+      fields.read_color(typed, picker.has_opacity) is not :color(_)
+    }
+
     picker.type_text(:hex, typed)
   }
 
+  prove if is_color { fields.hex_digits(text) == digits }
+  prove if is_color { fields.stands_for(text, color, picker.has_opacity) }
+  prove picker.listens_to(:hex)
   picker.type_text(:hex, text)
+  prove if is_color { fields.stands_for(text, color, picker.has_opacity) }
+  prove if is_color { picker.rgba() == color }
+  prove if is_color and digits.size != 8 { is_short }
+  prove if is_short { look(picker).remembers(look(first)) }
   look(picker).remembers(look(first))
 }
 
