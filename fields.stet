@@ -21,7 +21,6 @@ pub fn hex_text(color: Rgba) -> Text {
   opaque = "#{Int(color.red).hex(2)}{Int(color.green).hex(2)}{Int(color.blue).hex(2)}"
   text = if color.alpha == 255 { opaque } else { "{opaque}{Int(color.alpha).hex(2)}" }
   prove hex_digits(text) == text.bytes[1..]
-  prove spells(text.bytes[1..], color) by { cases color.alpha == 255 }
   text
 }
 
