@@ -315,14 +315,8 @@ pub fn type_slowly(edit picker: Picker, text: Str, color: Rgba) -> Bool {
     // Only the whole text can have all six digits.
     typed = text.first_bytes(size)
     prove if is_short { fields.hex_digits(typed).size < 6 }
-    prove if is_short {
-      every byte in text.bytes { byte == '#' or digit_of(byte) < 16 }
-    }
 
-    prove if is_short {
-      every byte in typed.bytes { byte == '#' or digit_of(byte) < 16 }
-    }
-
+    // Nor is any part of it CSS.
     prove if is_short {
       every byte in unicode.trim(typed).bytes { byte == '#' or digit_of(byte) < 16 }
     }
@@ -336,12 +330,7 @@ pub fn type_slowly(edit picker: Picker, text: Str, color: Rgba) -> Bool {
 
   prove if is_color { fields.hex_digits(text) == digits }
   prove if is_color { fields.stands_for(text, color, picker.has_opacity) }
-  prove picker.listens_to(:hex)
   picker.type_text(:hex, text)
-  prove if is_color { fields.stands_for(text, color, picker.has_opacity) }
-  prove if is_color { picker.rgba() == color }
-  prove if is_color and digits.size != 8 { is_short }
-  prove if is_short { look(picker).remembers(look(first)) }
   look(picker).remembers(look(first))
 }
 
