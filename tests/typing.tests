@@ -1,4 +1,4 @@
-import colorpicker { Channel, Field, Picker, TextStatus }
+import colorpicker { Channel, Field, Picker, Rgba, TextStatus, hex_rgba }
 import ./helpers { at, click, hsv_readings, layout, opacity_slider, rgb, rgba, sky }
 
 // Replaces a field's text, a key at a time.
@@ -199,4 +199,12 @@ test "four or eight digits aren't a color to a picker without opacity" {
   var picker = Picker(sky)
   picker.type_text(:hex, text)
   expect picker.text_status(:hex) == status and picker.rgba() == rgba(0x6699ccff)
+}
+
+test "eight digits that are typed slowly remember what six would" (first: Rgba, typed: Rgba) {
+  color = each(typed, rgb(typed.red, typed.red, typed.red).with_alpha(typed.alpha), rgba(0x40))
+  var picker = Picker.with_opacity(first), plain = Picker(first.rgb())
+  type_slowly(edit picker, :hex, hex_rgba(color))
+  plain.choose(color.rgb())
+  expect picker.rgba() == color and hsv_readings(picker) == hsv_readings(plain)
 }
