@@ -4,8 +4,9 @@
 None.
 
 ## Rules that must always hold
-1. Going through black or gray never loses my hue, and going through black never loses my saturation.
-   Nor does rounding: a swatch, an echo or hexadecimal text from my own shade area keeps my hue.
+1. Going through black or gray never loses my hue, and going through black never loses my
+   saturation. Nor does rounding: a swatch, an echo or hexadecimal text from my own shade area keeps
+   my hue.
 2. A color that the picker takes from a swatch is reported with exactly those bytes, opacity
    included. Once I've finished with one control, so is a color or number that I type in any field.
 3. Moving from one control to another never changes my color or its opacity.
@@ -26,8 +27,8 @@ None.
   they stand, and so are four in a picker with opacity.
 - Late text that counts as typing shuts out the other fields, as any typing does.
 - A number that's out of range is invalid, and isn't clamped. Signs and fractions are invalid too.
-- A field that isn't being typed in shows a whole number, or the color as lowercase `#rrggbb`. That's
-  `#rrggbbaa` if the opacity's byte isn't 255.
+- A field that isn't being typed in shows a whole number, or the color as lowercase `#rrggbb`.
+  That's `#rrggbbaa` if the opacity's byte isn't 255.
 - The opacity keeps its fraction, and is reported as the nearest byte, with halves going up. A
   swatch, a copy or a color's text with that same byte leaves the fraction alone. But a number in
   the opacity's own field is exact, and six digits on the way to eight have already made it opaque.

@@ -1,7 +1,8 @@
 # colorpicker
 Keeps a color picker's hue ring, shade area, sliders and text fields in agreement. You pass it
 events and draw what it reports. It remembers the hue and saturation through gray, black and
-rounding, and reports a typed color exactly. It draws nothing itself, and uses no ports.
+rounding, and reports a typed color exactly, with an opacity if you want one. It draws nothing
+itself, and uses no ports.
 
 Add it with `stet add PATH_TO_THIS_FOLDER ui/colorpicker`, and then:
 
@@ -29,8 +30,8 @@ fn main() {
 }
 ```
 
-demo/main.stet plays a longer session, and draws every kind of control in the terminal. Build it
-with `stet build demo/main.stet -o tmp/demo`.
+demo/main.stet plays a longer session, and draws every kind of control in the terminal, with the
+opacity over a checkerboard. Build it with `stet build demo/main.stet -o tmp/demo`.
 
 ## Laying it out
 A `Layout` lists any controls that you like, in your own units, with y growing downward. A press
@@ -43,9 +44,9 @@ within `marker_radius` of a marker takes hold of it without changing the color.
 | `:square(Square { top_left, width, height })` | Saturation to the right, and value upward |
 | `:slider(Slider { channel, from, to, thickness })` | One channel, along a line in any direction |
 
-The channels are `:red`, `:green` and `:blue` (to 255), `:hue` (to 360), and `:saturation` and
-`:value` (to 100). A field is `:hex` or `:number(channel)`. Building a control with no length, or at
-a place that isn't finite, panics, so leave a hidden one out of the layout.
+The channels are `:red`, `:green` and `:blue` (to 255), `:hue` (to 360), and `:saturation`,
+`:value` and `:opacity` (to 100). A field is `:hex` or `:number(channel)`. Building a control with
+no length, or at a place that isn't finite, panics, so leave a hidden one out of the layout.
 
 ## Events
 | Call | When |
@@ -53,12 +54,64 @@ a place that isn't finite, panics, so leave a hidden one out of the layout.
 | `pointer_down(layout, point)`, `pointer_move(point)`, `pointer_up()` | On pointer events. The first returns whether a drag began, so that you can capture the pointer. For touch, pass the finger's id last |
 | `pointer_cancel()` | When the system cancels a pointer, with the finger's id for touch. It undoes that pointer's drag, and nothing else |
 | `press(channel, key)` | On a slider key: `:increase`, `:decrease`, `:page_up`, `:page_down`, `:home` or `:end`. The channel needs no slider, so this also gives keys to a ring or a shade area |
-| `type_text(field, text)` | When the user changes a field's text. It's ignored while another control is in use (see "Late text"). Hexadecimal has three or six digits, and the `#` is optional |
+| `type_text(field, text)` | When the user changes a field's text. It's ignored while another control is in use (see "Late text"). Hexadecimal has three or six digits, and the `#` is optional. That field also takes an opacity and CSS (see below) |
 | `leave(field)` | On Enter, or when a field, or whatever takes that channel's keys, loses the focus. Typing or a run of keys lasts until then, so call it before typing begins in another field |
 | `choose(color)` | On a swatch |
 | `follow(color)` | When your app's own copy of the color changes. During a drag, typing or a run of keys, it refuses a different color and returns false, so use `choose` for one that has to win |
 | `cancel()` | On Escape. It undoes the drag, typing or run of keys that's under way |
 | `accept()`, `revert()` | To make the current color the previous one, or to go back to the previous one |
+
+## Opacity
+A picker has opacity if you open it with `Picker.with_opacity`, and `picker.has_opacity` tells. Its
+colors are `Rgba`, whose `alpha` is 255 for opaque. `color.rgb()` and `color.with_alpha(byte)`
+convert.
+
+```stet
+var picker = Picker.with_opacity(Rgba { red: 102, green: 153, blue: 204, alpha: 255 })
+picker.type_text(:hex, "rgba(255, 136, 0, 0.3)")
+picker.leave(:hex)
+picker.press(:opacity, :page_up)
+Console.print(colorpicker.hex_rgba(picker.rgba()))  // #ff880067
+```
+
+`:opacity` has a slider, keys and a field, as `:saturation` does. Escape, a canceled pointer and
+`revert` restore it exactly. Each call that takes or gives an `Rgb` leaves the opacity out, and has
+a counterpart:
+
+| Without the opacity | With it |
+|-|-|
+| `color()`, `previous()` | `rgba()`, `previous_rgba()` |
+| `choose(color)` and `follow(color)`, which leave it alone | `choose_rgba(color)` and `follow_rgba(color)`, which return whether the picker now has that color |
+| `gradient(channel)`, `color_at(control, point)` | `gradient_rgba(channel)`, `rgba_at(control, point)`. The opacity's track runs from clear to opaque, so paint it over a checkerboard. All else is opaque |
+| `colorpicker.hex(color)` | `colorpicker.hex_rgba(color)`, which writes `#rrggbb` for an opaque color and otherwise `#rrggbbaa`, as the field does |
+
+As in CSS, four or eight digits give an opacity, and three or six mean opaque. Five or seven are
+incomplete.
+
+A picker that's opened with `Picker(color)` is always opaque. It ignores an opacity slider, key or
+field, and has no stops or pixels for that track. It refuses a swatch or a copy that isn't opaque,
+and four or eight digits aren't a color to it.
+
+### Programs from before opacity
+They compile and get the same answers, except that the hexadecimal field now takes CSS, and unless
+they go through every kind of channel, field or control:
+- A `match` or a table that names every channel needs a case for `:opacity`. So does one that names
+  every `:number(channel)` of a field, or every slider's channel.
+- `Channel.all` now ends with `:opacity`, so the sliders or fields that are made from it have a
+  seventh. Open the picker with opacity, or use
+  `Channel.all.filter(channel => channel != :opacity)`.
+- A channel that isn't `is_rgb` may now be the opacity, and so may one that reaches an `else`.
+
+## Pasted CSS
+The hexadecimal field takes `rgb(…)` and `rgba(…)`, which mean the same, in either case of letter.
+They hold three whole numbers to 255 and perhaps an opacity, as in `rgba(255, 136, 0, 0.3)` or
+`rgb(255 136 0 / 30%)`. The opacity is a decimal to 1 or a percentage to 100, and becomes the
+nearest byte. Without it, the color is opaque. Valid text counts as the six or eight digits that it
+stands for, and the field shows those once it's left.
+
+The text is incomplete from its `r` until its closing bracket, if the name and the opening bracket
+are right so far. Anything else is invalid, including signs, exponents, numbers out of range, and a
+see-through color in a picker without opacity.
 
 ## Late text
 Some toolkits report your own update to a field a moment late, as if it were typed. So during a
@@ -82,7 +135,7 @@ clear of that:
   give black.
 - Report every release or cancellation of a pointer. A new finger doesn't take over a drag, so a
   lost release shuts out the other fingers and all typing until something else ends that drag.
-- There's no alpha and no HSL. Four or eight hexadecimal digits aren't a color.
+- There's no HSL, and no CSS but hexadecimal, `rgb(…)` and `rgba(…)`.
 
 ## What to draw
 | Call | Returns |
@@ -97,14 +150,17 @@ clear of that:
 
 ## What's proved
 Colors and text:
-- Each of the 16,777,216 colors is reported exactly when it's opened with, chosen or typed, and so
-  is a number that's typed in a channel's field. For typing, that's whenever no other control is in
-  use. Dropping the spaces around the digits is only tested.
+- Each of the 16,777,216 colors is reported exactly when it's opened with, chosen or typed, with any
+  opacity if the picker has one. So is a number that's typed in the field of a channel that it has.
+  For typing, that's whenever no other control is in use. Dropping the spaces around the digits is
+  only tested.
+- The color that's read from pasted CSS is reported exactly too, and a decimal of any length becomes
+  the nearest byte, with halves going up. Finding the numbers in that text is only tested.
 - During a drag, typing or a run of keys, no text that's sent to another field changes anything.
-- A gray or black that's reached by a swatch, by typing or by a red, green or blue slider has the hue
-  from before, and black has the saturation too. So does the triangle's black corner. "Before" is
-  before the whole drag, run of keys or typing, so the hue lasts through a gray that's typed a
-  character at a time. A color that's typed with all six digits on the way takes its place.
+- A gray or black that's reached by a swatch, by typing or by a red, green or blue slider has the
+  hue from before, and black has the saturation too. So does the triangle's black corner. "Before"
+  is before the whole drag, run of keys or typing, so the hue lasts through a gray that's typed a
+  character at a time. A color that's typed in full on the way takes its place.
 - Any color from a swatch, `follow`, hexadecimal text or a red, green or blue control keeps the hue
   from before, if some shade of that hue rounds to it. It keeps the saturation too, if one of those
   shades has it.
@@ -114,8 +170,15 @@ Colors and text:
   canceled pointers, `follow`, and leaving another field or sending it text.
 - Leaving a field, releasing the pointer, pressing on a marker, or sending the picker its own color
   or text never changes the color.
-- Only `accept` changes the previous color, and `revert` restores it with its hue and saturation.
-  `cancel` undoes the whole of a drag, some typing or a run of keys.
+- Only `accept` changes the previous color, and `revert` restores it with its hue, saturation and
+  opacity. `cancel` undoes the whole of a drag, some typing or a run of keys.
+
+Opacity:
+- Its slider, keys and field change nothing else. No other slider, key, number, ring or shade area
+  changes it, and nor does a swatch or a copy that has none.
+- A swatch, a copy or a color's text with the byte that it already has doesn't move it at all.
+- A picker without opacity is always opaque. An opacity key or field, and a swatch or a copy that
+  isn't opaque, change nothing in it, and it takes a press as if there were no opacity slider.
 
 Drags and keys:
 - The shade area never changes the hue, the ring changes nothing else, and a slider leaves the other
@@ -130,8 +193,8 @@ Drags and keys:
   on it puts the marker at its nearest point, to within 1 in 50,000 of each side, and a marker
   that's held keeps its offset from the pointer. All that is proved for sides from 0.001 to a
   million, a top left corner within a million of the origin, and a pointer within a billion.
-- Each key moves a reading by its step, and stops at the ends. Short of an end, the opposite key
-  gives the same color and readings back.
+- On a channel that the picker has, each key moves the reading by its step, and stops at the ends.
+  Short of an end, the opposite key gives the same color and readings back.
 - Leaving a field ends only its own typing or run of keys.
 
 No call panics. The one check at run time is of a control or a layout as you build it. The laws
@@ -144,5 +207,6 @@ about several calls in a row are in proved.stet.
 - In the same way, where each marker is for a color, and so which color a point picks.
 - That a tie between markers goes to the first one listed.
 - Which shade is taken, where several of the remembered hue round to a new color.
-- The gradients, `color_at`, and that HSV follows the usual formula.
+- Which text is valid CSS, and which numbers it holds.
+- The gradients, `color_at`, `rgba_at`, and that HSV follows the usual formula.
 - Whether text that isn't valid is called incomplete or invalid.
