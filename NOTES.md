@@ -1,7 +1,9 @@
 # Notes
 
 ## Open questions about the spec
-None.
+- Should the ring's exact center snap? It has no direction, so it keeps the hue that the drag began
+  with, and a channel that isn't set isn't snapped. But a ring that snaps must give exactly a step
+  (rule 11). For now that rule wins, and the center gives the step nearest to that hue.
 
 ## Rules that must always hold
 1. Going through black or gray never loses my hue, and going through black never loses my
@@ -10,7 +12,8 @@ None.
 2. A color that the picker takes from a swatch is reported with exactly those bytes, opacity
    included. Once I've finished with one control, so is a color or number that I type in any field.
 3. Moving from one control to another never changes my color or its opacity.
-4. A drag stays with the control where it began, and rests at that control's nearest edge.
+4. A drag stays with the control where it began, and rests at that control's nearest edge. If it
+   snaps, it does so from there.
 5. The control that I'm using sets only its own channels. No other control's rounding comes back to
    move it.
 6. My half-typed text is never rewritten while I type, and is never taken for a color.
@@ -20,6 +23,9 @@ None.
 9. The opacity's slider, keys and field never change my red, green, blue, hue or saturation, even
    through fully clear. No other slider, key, number, ring or shade area changes my opacity.
 10. A picker without opacity is always opaque.
+11. A slider or ring that snaps sets its channel to exactly a step, with no hidden fraction. A marker
+    that I hold doesn't snap while the pointer is just where it pressed.
+12. A move without snapping gives the same color whatever was snapped earlier in that drag.
 
 ## Other rules
 - Text that's incomplete or invalid shows the last color that was typed in full (six or eight
@@ -43,7 +49,11 @@ None.
   hues and saturations round to it.
 - A key moves by 1, and a page key by 10. The hue stops at 0 and 360, and only the ring wraps.
 - The square's bottom edge is all black, but still sets the saturation. The triangle's black corner
-  and the ring's exact center keep what the drag began with.
+  and the ring's exact center keep what the drag began with, though the center snaps it if asked.
+- All of the triangle that snaps to a value of 0 is its black corner, so the saturation there isn't
+  snapped, and keeps its fraction (rule 1).
+- Snapping goes by where the pointer is, and not by the reading, so 44.999 snaps to 40. A point
+  within a billionth of a step of a half counts as that half, since floats can't hold most halves.
 - The ring's marker stays on the middle of its band, and a slider's on its center line.
 - The hue's track is always vivid. Every other track shows the colors that it would pick.
 - A press goes to the nearest marker in reach, and otherwise to the first control listed under it.
