@@ -17,6 +17,13 @@ pub type SliderKey = increase | decrease | page_up | page_down | home | end
 // How many levels make one unit of the channel's reading.
 pub fn unit(channel: Channel) -> Int { full / channel.maximum }
 
+// A drag that snaps lands on a multiple of this reading.
+pub table snap_step(channel: Channel) -> Int {
+  :red or :green or :blue           => 17
+  :hue                              => 15
+  :saturation or :value or :opacity => 10
+}
+
 // How far along its slider the color is.
 pub fn level(color: Hsv, channel: Channel) -> Level {
   match channel {

@@ -176,8 +176,15 @@ pub fn hex_rgba(color: Rgba) -> Text {
 // The pointer
 
 // Begins a drag, and returns false if there's no control at that point. `pointer` tells fingers
-// apart, and while one of them is dragging, the others are ignored.
-pub fn Picker.pointer_down(edit self, layout: Layout, point: Point, pointer: Int = 0) -> Bool {
+// apart, and while one of them is dragging, the others are ignored. `snap` rounds the channels that
+// this press sets to their steps, and has no say in the moves that follow.
+pub fn Picker.pointer_down(
+  edit self,
+  layout: Layout,
+  point: Point,
+  pointer: Int = 0,
+  snap: Bool = false,
+) -> Bool {
   spec is_busy = (old self).drag() is some(drag) and drag.pointer != pointer
   spec was_dragging = (old self).drag() is some(drag) and drag.pointer == pointer
   spec target = controls.hit((old self).usable(layout), old @current, point)
@@ -202,7 +209,7 @@ pub fn Picker.pointer_down(edit self, layout: Layout, point: Point, pointer: Int
   hit = controls.hit(@usable(layout), @current, point) else return false
   drag = Drag { control: hit.control, pointer, grip: if hit.is_on_marker { point } else { none } }
   @gesture = Gesture { start: @current, input: :dragging(drag) }
-  @current = drag.color_at(@current, point)
+  @current = drag.color_at(@current, point, snap)
   true
 }
 
@@ -217,18 +224,19 @@ fn Picker.usable(self, layout: Layout) -> Layout {
 }
 
 // Moves the control where this pointer's drag began, wherever the pointer is now. A point that
-// isn't finite, as from scaling by a hidden element's width, is nowhere and moves nothing.
-pub fn Picker.pointer_move(edit self, point: Point, pointer: Int = 0) {
+// isn't finite, as from scaling by a hidden element's width, is nowhere and moves nothing. Each
+// move goes by its own `snap`, so one to the same point turns snapping on or off.
+pub fn Picker.pointer_move(edit self, point: Point, pointer: Int = 0, snap: Bool = false) {
   claim identical(@gesture, old @gesture)
   claim if @drag() is some(drag) and drag.pointer == pointer and point.is_finite() {
-    @gesture is some(gesture) and @current == drag.color_at(gesture.start, point)
+    @gesture is some(gesture) and @current == drag.color_at(gesture.start, point, snap)
   } else {
     @current == old @current
   }
 
   gesture = @gesture else return
   if gesture.input is :dragging(drag) and drag.pointer == pointer and point.is_finite() {
-    @current = drag.color_at(gesture.start, point)
+    @current = drag.color_at(gesture.start, point, snap)
   }
 }
 
@@ -261,16 +269,16 @@ fn Picker.drag(self) -> Drag? {
 }
 
 // A marker that's held moves as far as the pointer has, and doesn't jump to it.
-fn Drag.color_at(self, start: Hsv, point: Point) -> Hsv {
+fn Drag.color_at(self, start: Hsv, point: Point, snap: Bool) -> Hsv {
   claim stays_with(@control, start, result)
   claim if @grip == point { result == start }
 
-  grip = @grip else return controls.pick(@control, start, point)
+  grip = @grip else return controls.pick(@control, start, point, snap)
   if point == grip { return start }
 
   marker = controls.marker(@control, start)
   target = Point { x: marker.x + (point.x - grip.x), y: marker.y + (point.y - grip.y) }
-  controls.pick(@control, start, target)
+  controls.pick(@control, start, target, snap)
 }
 
 // Swatches

@@ -113,10 +113,11 @@ pub fn marker(control: Control, color: Hsv) -> Point {
   }
 }
 
-// Returns the color whose marker is as near to the point as this control allows.
-pub fn pick(control: Control, color: Hsv, point: Point) -> Hsv {
+// Returns the color whose marker is as near to the point as this control allows. With `snap`, each
+// channel that it sets goes to the nearest step instead.
+pub fn pick(control: Control, color: Hsv, point: Point, snap: Bool = false) -> Hsv {
   claim stays_with(control, color, result)
-  claim if control is :square(square) and is_ordinary(square, point) {
+  claim if not snap and control is :square(square) and is_ordinary(square, point) {
     rests_nearest(square, point, marker(control, result))
   } by {
     if control is :square(square) {
@@ -126,21 +127,27 @@ pub fn pick(control: Control, color: Hsv, point: Point) -> Hsv {
   }
 
   match control {
-    :slider(slider) => channels.with_level(color, slider.channel, level_at(slider, point))
+    :slider(slider) => channels.with_level(color, slider.channel, level_at(slider, point, snap))
     :square(square) => {
       (across, up) = square.fractions(point)
-      Hsv { ..color, saturation: nearest_level(across), value: nearest_level(up) }
+      Hsv {
+        ..color,
+        saturation: level_for(:saturation, across, snap),
+        value: level_for(:value, up, snap),
+      }
     }
     :ring(ring) => {
-      turn = turn_toward(ring.center, point) else return color
-      Hsv { ..color, hue: nearest_level(turn) % full }
+      // The center has no direction, so it keeps the hue, or snaps from it.
+      turn = turn_toward(ring.center, point)
+      if turn is none and not snap { return color }
+      Hsv { ..color, hue: level_for(:hue, turn else fraction(color.hue), snap) % full }
     }
-    :triangle(triangle) => with_mix(color, corners(triangle, color).nearest_mix(point))
+    :triangle(triangle) => with_mix(color, corners(triangle, color).nearest_mix(point), snap)
   }
 }
 
-pub fn level_at(slider: Slider, point: Point) -> Level {
-  nearest_level(fraction_along(slider.from, slider.to, point))
+pub fn level_at(slider: Slider, point: Point, snap: Bool = false) -> Level {
+  level_for(slider.channel, fraction_along(slider.from, slider.to, point), snap)
 }
 
 pub fn corners(triangle: Triangle, color: Hsv) -> Corners {
@@ -149,11 +156,11 @@ pub fn corners(triangle: Triangle, color: Hsv) -> Corners {
 }
 
 // Every saturation meets at the black corner, so the one from before is kept there.
-fn with_mix(color: Hsv, mix: Mix) -> Hsv {
-  value = nearest_level(mix.hue + mix.white)
+fn with_mix(color: Hsv, mix: Mix, snap: Bool) -> Hsv {
+  value = level_for(:value, mix.hue + mix.white, snap)
   darkened = Hsv { ..color, value }
   if darkened.rgb().is_black() { return darkened }
-  Hsv { ..darkened, saturation: nearest_level(mix.hue / (mix.hue + mix.white)) }
+  Hsv { ..darkened, saturation: level_for(:saturation, mix.hue / (mix.hue + mix.white), snap) }
 }
 
 // How far the point is from the left edge and from the bottom, as fractions of the sides.
@@ -163,8 +170,23 @@ fn Square.fractions(self, point: Point) -> (F64, F64) {
 
 pub fn fraction(level: Level) -> F64 { F64(level) / F64(full) }
 
+fn level_for(channel: Channel, fraction: F64, snap: Bool) -> Level {
+  if snap { nearest_step(channel, fraction) } else { nearest_level(fraction) }
+}
+
 // A fraction that's past either end rests at that end.
 fn nearest_level(fraction: F64) -> Level { (fraction * F64(full)).round().to_int_clamped(0, full) }
+
+// Floats can leave a pointer that's halfway between two steps a hair short, and it has to go up.
+const half_step_slack = 1e-9
+
+// This doesn't start from the nearest level, since that would round 44.999 up to 45, and so to 50.
+fn nearest_step(channel: Channel, fraction: F64) -> Level {
+  step = channels.snap_step(channel)
+  last = channel.maximum / step
+  steps = (fraction * F64(last) + (0.5 + half_step_slack)).to_int_clamped(0, last)
+  steps * step * channels.unit(channel)
+}
 
 spec fn marker_distance(control: Control, color: Hsv, point: Point) -> F64 {
   distance(marker(control, color), point)
