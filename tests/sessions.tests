@@ -16,9 +16,11 @@ data Opening { swatch: Swatch, alpha: Byte? }
 // A point is given by its offset from a marker, so that most presses land on something.
 data Spot { place: Place, right: i8, down: i8 }
 
+type Snap = Bool
+
 type Step =
-  | down(Spot, Finger)
-  | move(Spot, Finger)
+  | down(Spot, Finger, Snap)
+  | move(Spot, Finger, Snap)
   | up(Finger)
   | cancel_pointer(Finger)
   | press(Channel, SliderKey)
@@ -77,8 +79,8 @@ fn Spot.point(self, picker: Picker) -> Point {
 
 fn play(edit picker: Picker, step: Step) {
   match step {
-    :down(spot, finger) => _ = picker.pointer_down(layout, spot.point(picker), finger)
-    :move(spot, finger) => picker.pointer_move(spot.point(picker), finger)
+    :down(spot, finger, snap) => _ = picker.pointer_down(layout, spot.point(picker), finger, snap)
+    :move(spot, finger, snap) => picker.pointer_move(spot.point(picker), finger, snap)
     :up(finger) => picker.pointer_up(finger)
     :cancel_pointer(finger) => picker.pointer_cancel(finger)
     :press(channel, key) => picker.press(channel, key)
@@ -120,7 +122,7 @@ test "each step changes only what it should" (first: Opening, steps: List<Step>)
     model.play(step, picker)
     play(edit picker, step)
     match step {
-      :move(_, _) => expect picker.dragged() == dragged
+      :move(_, _, _) => expect picker.dragged() == dragged
       :up(_) | :leave(_) | :echo_color | :echo_text(_) => expect look(picker) == before
       :press(channel, _) | :type_number(channel, _) if not has_channel(picker, channel) =>
         expect look(picker) == before
@@ -156,7 +158,7 @@ test "the opacity and the rest of the color leave each other alone" (
     if not picker.has_opacity { expect picker.marker(opacity) == at(100, 320) }
 
     is_on_opacity = match step {
-      :down(_, _) | :move(_, _) => picker.dragged() == opacity
+      :down(_, _, _) | :move(_, _, _) => picker.dragged() == opacity
       :press(channel, _) | :type_number(channel, _) => channel == :opacity
       :choose(_) | :follow(_) => false
       :choose_rgba(_, alpha) | :follow_rgba(_, alpha) if alpha.value() == before.rgba().alpha =>
@@ -203,7 +205,7 @@ fn Model.type_text(edit self, field: Field, text: Str, picker: Picker) {
 // Takes a step by the rules in NOTES.md. The picker hasn't taken it yet.
 fn Model.play(edit self, step: Step, picker: Picker) {
   match step {
-    :down(spot, finger) => {
+    :down(spot, finger, _) => {
       if @activity is :dragging(other) and other != finger { return }
       if @activity == :dragging(finger) { @activity = :idle }
       if is_on_control(picker, spot.point(picker)) { @begin(:dragging(finger), picker) }
@@ -220,7 +222,7 @@ fn Model.play(edit self, step: Step, picker: Picker) {
     }
     :choose(_) | :cancel | :accept | :revert => @activity = :idle
     :choose_rgba(_, alpha) => if takes_alpha(picker, alpha) { @activity = :idle }
-    :move(_, _) | :follow(_) | :follow_rgba(_, _) | :echo_color | :echo_text(_) => {}
+    :move(_, _, _) | :follow(_) | :follow_rgba(_, _) | :echo_color | :echo_text(_) => {}
   }
 }
 
@@ -361,16 +363,34 @@ test "every marker sits on the current color" (first: Opening, steps: List<Step>
 }
 
 test "clicking every marker in turn changes nothing" (first: Opening, steps: List<Step>) {
+  snap = each(false, true)
   var picker = after(first, steps)
   for finger in 0..=1 { picker.pointer_up(finger) }
   before = look(picker)
   for control in controls_of(picker) {
     // A real pointer is on a whole pixel, and not at the marker's exact center.
     pixel = at(picker.marker(control).x.round(), picker.marker(control).y.round())
-    expect picker.pointer_down(layout, pixel) and picker.dragged() == control
-    picker.pointer_move(pixel)
+    expect picker.pointer_down(layout, pixel, snap: snap) and picker.dragged() == control
+    picker.pointer_move(pixel, snap: snap)
     picker.pointer_up()
     expect look(picker) == before
+  }
+}
+
+test "a move without snapping goes as if nothing in its drag had snapped" (
+  first: Opening,
+  steps: List<Step>,
+  press: Spot,
+  path: List<(Spot, Snap)>,
+) {
+  var picker = after(first, steps), plain = after(first, steps)
+  start = press.point(picker)
+  expect picker.pointer_down(layout, start, snap: true) == plain.pointer_down(layout, start)
+  for (spot, snap) in path {
+    point = spot.point(picker)
+    picker.pointer_move(point, snap: snap)
+    plain.pointer_move(point)
+    if not snap { expect look(picker) == look(plain) }
   }
 }
 

@@ -1,0 +1,64 @@
+// A snapped drag on generated controls, beside the same drag without snapping, which resting.tests
+// compares with plain geometry.
+import colorpicker { Channel, Control, Layout, Picker }
+import ./helpers { rgb, slider }
+import ./shapes { Degrees, Shade, Shape, somewhere_inside, toward }
+
+// A reading with its fraction. The helpers' sliders have a pixel for each unit.
+fn exact(picker: Picker, channel: Channel) -> F64 { picker.marker(slider(channel)).x }
+
+fn step_of(channel: Channel) -> Int {
+  if channel.is_rgb { 17 } else if channel == :hue { 15 } else { 10 }
+}
+
+fn sets(control: Control, channel: Channel, snapped: Picker) -> Bool {
+  match control {
+    :slider(track) => channel == track.channel
+    :ring(_) => channel == :hue
+    :square(_) => channel is :saturation | :value
+    :triangle(_) =>
+      channel == :value or (channel == :saturation and snapped.color() != rgb(0, 0, 0))
+  }
+}
+
+fn expect_snapped(control: Control, before: Picker, plain: Picker, snapped: Picker) {
+  is_rgb = control is :slider(track) and track.channel.is_rgb
+  for channel in Channel.all {
+    if sets(control, channel, snapped) {
+      reading = snapped.reading(channel)
+      expect reading % step_of(channel) == 0
+      expect (exact(snapped, channel) - F64(reading)).abs() < 1e-9
+
+      apart = (F64(reading) - exact(plain, channel)).abs()
+      distance = if control is :ring(_) { min(apart, 360.0 - apart) } else { apart }
+      expect distance <= F64(step_of(channel)) / 2.0 + 1e-9
+      if control is :ring(_) { expect reading != 360 }
+    } else if channel.is_rgb == is_rgb or channel == :opacity {
+      expect exact(snapped, channel) == exact(before, channel)
+    }
+  }
+}
+
+test "a snapped drag puts its channels on their nearest steps, and leaves the others" (
+  shape: Shape,
+  shade: Shade,
+  grip: Degrees?,
+) {
+  control = shape.control()
+  before = shade.picker()
+  (press, marker_radius) = if grip is some(direction) {
+    (toward(before.marker(control), F64(direction), 5), 6.0)
+  } else {
+    (somewhere_inside(control, shade), 0.0)
+  }
+
+  layout = Layout { controls: [control], marker_radius }
+  var plain = copy before, snapped = copy before
+  expect plain.pointer_down(layout, press) and snapped.pointer_down(layout, press, snap: true)
+  if grip is none { expect_snapped(control, before, plain, snapped) }
+  for pointer in shape.surroundings() {
+    plain.pointer_move(pointer)
+    snapped.pointer_move(pointer, snap: true)
+    expect_snapped(control, before, plain, snapped)
+  }
+}
