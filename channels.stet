@@ -109,6 +109,14 @@ pub spec fn only_moves(channel: Channel, before: Hsv, after: Hsv) -> Bool {
   }
 }
 
+// The channel is exactly on a step, with no fraction. This doesn't use `snap_step`, so that a slip
+// there can't be in both.
+pub spec fn is_on_step(color: Hsv, channel: Channel) -> Bool {
+  step = if channel.is_rgb { 17 } else if channel == :hue { 15 } else { 10 }
+  shown = reading(color, channel)
+  shown % step == 0 and level(color, channel) * channel.maximum == shown * full
+}
+
 // A gray has kept the hue, black has kept the saturation too, and the same color has kept it all.
 // Any other color has kept whatever still fits it. The opacity doesn't come into this.
 pub spec fn remembers(before: Hsv, after: Hsv) -> Bool {

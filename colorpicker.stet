@@ -10,7 +10,7 @@ must not panic
 
 import ./channels { only_moves, remembers, remembers_opacity }
 import ./color as colors { Hsv }
-import ./controls { stays_with }
+import ./controls { is_snapped, stays_with }
 import ./fields { is_shown_by }
 import ./geometry
 import ./paint
@@ -202,6 +202,10 @@ pub fn Picker.pointer_down(
       and (not hit.is_on_marker or @current == old @current)
   }
 
+  claim if snap and result and target is some(hit) and not hit.is_on_marker {
+    is_snapped(hit.control, @current)
+  }
+
   // If this pointer is still dragging, its release was never reported.
   @pointer_up(pointer)
   if @drag() is not none or not point.is_finite() { return false }
@@ -232,6 +236,10 @@ pub fn Picker.pointer_move(edit self, point: Point, pointer: Int = 0, snap: Bool
     @gesture is some(gesture) and @current == drag.color_at(gesture.start, point, snap)
   } else {
     @current == old @current
+  }
+
+  claim if snap and @drag() is some(drag) and drag.pointer == pointer and point.is_finite() {
+    drag.grip == point or is_snapped(drag.control, @current)
   }
 
   gesture = @gesture else return

@@ -2,7 +2,7 @@
 
 part proofs/square
 
-import ./channels { Channel, only_moves }
+import ./channels { Channel, is_on_step, only_moves }
 import ./color { Hsv, Level, Rgb, full }
 import ./geometry { Point, around, between, distance, fraction_along, turn_toward }
 import ./triangle as triangles { Corners, Mix }
@@ -117,6 +117,7 @@ pub fn marker(control: Control, color: Hsv) -> Point {
 // channel that it sets goes to the nearest step instead.
 pub fn pick(control: Control, color: Hsv, point: Point, snap: Bool = false) -> Hsv {
   claim stays_with(control, color, result)
+  claim if snap { is_snapped(control, result) }
   claim if not snap and control is :square(square) and is_ordinary(square, point) {
     rests_nearest(square, point, marker(control, result))
   } by {
@@ -182,6 +183,16 @@ const half_step_slack = 1e-9
 
 // This doesn't start from the nearest level, since that would round 44.999 up to 45, and so to 50.
 fn nearest_step(channel: Channel, fraction: F64) -> Level {
+  // It's within half a step of the fraction, give or take rounding, and rests at the ends.
+  spec half_step = F64(channels.snap_step(channel) * channels.unit(channel)) / 2.0
+
+  claim if 0.0 <= fraction <= 1.0 {
+    (F64(result) - fraction * F64(full)).abs() <= half_step + 1e-5
+  }
+
+  claim if fraction <= 0.0 { result == 0 }
+  claim if fraction >= 1.0 { result == full }
+
   step = channels.snap_step(channel)
   last = channel.maximum / step
   steps = (fraction * F64(last) + (0.5 + half_step_slack)).to_int_clamped(0, last)
@@ -202,6 +213,17 @@ pub spec fn stays_with(control: Control, before: Hsv, after: Hsv) -> Bool {
       and after.opacity == before.opacity
       and (after.rgb() != Rgb { red: 0, green: 0, blue: 0 }
         or after.saturation == before.saturation)
+  }
+}
+
+// Each channel that the control sets is on a step. The triangle's black corner sets no saturation.
+pub spec fn is_snapped(control: Control, color: Hsv) -> Bool {
+  match control {
+    :slider(slider) => is_on_step(color, slider.channel)
+    :square(_) => is_on_step(color, :value) and is_on_step(color, :saturation)
+    :ring(_) => is_on_step(color, :hue) and color.hue != full
+    :triangle(_) =>
+      is_on_step(color, :value) and (color.value == 0 or is_on_step(color, :saturation))
   }
 }
 
