@@ -578,3 +578,11 @@ internal spec fn Picker.is_keying_from(self, first: Picker, channel: Channel) ->
 internal spec fn Picker.is_typing_from(self, first: Picker, settled: Picker, field: Field) -> Bool {
   @gesture?.start == first.current and @draft(field)?.settled == settled.current
 }
+
+// And this pointer's drag is the same one as in `other`, though it may have reached another color.
+internal spec fn Picker.is_in_drag_of(self, other: Picker, pointer: Int) -> Bool {
+  identical(@gesture, other.gesture)
+    and @accepted == other.accepted
+    and @has_opacity == other.has_opacity
+    and (@drag()?.pointer == pointer or @current == other.current)
+}

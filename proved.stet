@@ -6,68 +6,97 @@ import ./controls { is_ordinary, rests_nearest }
 import ./fields
 import ./geometry { distance }
 
+// A press or a move of the pointer, and whether it asks for snapping.
+pub data Touch { point: Point, snap: Bool }
+
 // However a drag wanders, it stays with its control, and is as it began once the pointer is back.
-pub fn drag_and_return(edit picker: Picker, layout: Layout, start: Point, path: [Point]) -> Bool {
+pub fn drag_and_return(edit picker: Picker, layout: Layout, start: Touch, path: [Touch]) -> Bool {
   claim result
 
-  if not picker.pointer_down(layout, start) { return true }
+  if not picker.pointer_down(layout, start.point, snap: start.snap) { return true }
   before = (picker.color(), picker.reading(:hue), picker.reading(:saturation))
-  for point in path { picker.pointer_move(point) }
+  for move in path { picker.pointer_move(move.point, snap: move.snap) }
 
-  picker.pointer_move(start)
+  picker.pointer_move(start.point, snap: start.snap)
   before == (picker.color(), picker.reading(:hue), picker.reading(:saturation))
 }
 
 // No drag that begins in the shade area turns the hue, even if it crosses the ring.
-pub fn drag_in_shade(edit picker: Picker, layout: Layout, start: Point, path: [Point]) -> Bool {
+pub fn drag_in_shade(edit picker: Picker, layout: Layout, start: Touch, path: [Touch]) -> Bool {
   claim result
 
   hue = picker.reading(:hue)
-  if not picker.pointer_down(layout, start) { return true }
+  if not picker.pointer_down(layout, start.point, snap: start.snap) { return true }
   if picker.dragged() is not some(:square(_) | :triangle(_)) { return true }
-  for point in path { picker.pointer_move(point) }
+  for move in path { picker.pointer_move(move.point, snap: move.snap) }
 
   picker.reading(:hue) == hue
 }
 
-// Wherever a drag on the square has been, the marker is at the square's nearest point to where it
-// is now. A marker that the press took hold of keeps its offset from the pointer.
+// Wherever a drag on the square has been, a move that doesn't snap puts the marker at the square's
+// nearest point. A marker that the press took hold of keeps its offset from the pointer.
 pub fn drag_in_square(
   edit picker: Picker,
   layout: Layout,
-  start: Point,
-  path: [Point],
+  start: Touch,
+  path: [Touch],
   end: Point,
 ) -> Square? {
   claim if result is some(square) and end.is_finite() {
     first = (old picker).marker(:square(square))
     last = picker.marker(:square(square))
-    aim = Point { x: first.x + (end.x - start.x), y: first.y + (end.y - start.y) }
-    if not (distance(first, start) <= layout.marker_radius) {
+    aim = Point { x: first.x + (end.x - start.point.x), y: first.y + (end.y - start.point.y) }
+    if not (distance(first, start.point) <= layout.marker_radius) {
       not is_ordinary(square, end) or rests_nearest(square, end, last)
-    } else if end == start {
+    } else if end == start.point {
       identical(last, first)
     } else {
       not is_ordinary(square, aim) or rests_nearest(square, aim, last)
     }
   }
 
-  if not picker.pointer_down(layout, start) { return none }
+  if not picker.pointer_down(layout, start.point, snap: start.snap) { return none }
   :square(square) = try picker.dragged() else return none
-  for point in path { picker.pointer_move(point) }
+  for move in path { picker.pointer_move(move.point, snap: move.snap) }
 
   picker.pointer_move(end)
   square
 }
 
+// After a move that doesn't snap, the picker is just as if the drag had gone straight there, and
+// had never snapped.
+pub fn snap_and_stop(
+  edit picker: Picker,
+  layout: Layout,
+  start: Touch,
+  path: [Touch],
+  end: Point,
+) -> ProofOnly<Bool> {
+  claim if end.is_finite() { result }
+
+  var plain = copy picker
+  _ = plain.pointer_down(layout, start.point)
+  plain.pointer_move(end)
+
+  _ = picker.pointer_down(layout, start.point, snap: start.snap)
+  for move in path {
+    invariant picker.is_in_drag_of(plain, 0)
+
+    picker.pointer_move(move.point, snap: move.snap)
+  }
+
+  picker.pointer_move(end)
+  proof_only(identical(picker, plain))
+}
+
 // A drag on the opacity changes nothing else, and no other drag changes the opacity.
-pub fn drag_one_control(edit picker: Picker, layout: Layout, start: Point, path: [Point]) -> Bool {
+pub fn drag_one_control(edit picker: Picker, layout: Layout, start: Touch, path: [Touch]) -> Bool {
   claim result
 
   before = look(picker)
-  if not picker.pointer_down(layout, start) { return true }
+  if not picker.pointer_down(layout, start.point, snap: start.snap) { return true }
   is_opacity = picker.dragged() is some(:slider(slider)) and slider.channel == :opacity
-  for point in path { picker.pointer_move(point) }
+  for move in path { picker.pointer_move(move.point, snap: move.snap) }
 
   look(picker).keeps_apart(before, is_opacity)
 }
@@ -114,8 +143,8 @@ pub fn type_and_visit(edit picker: Picker, text: Str, color: Rgba, visits: [Visi
 
 // What can reach the picker while someone is busy with one control, without their meaning it to.
 pub type Distraction =
-  | press(Point, Int)
-  | move(Point, Int)
+  | press(Touch, Int)
+  | move(Touch, Int)
   | release(Int)
   | cancel_pointer(Int)
   | leave(Field)
@@ -127,8 +156,8 @@ pub type Distraction =
 // Returns whether it began a drag.
 fn distract(edit picker: Picker, layout: Layout, distraction: Distraction) -> Bool {
   match distraction {
-    :press(point, pointer) => return picker.pointer_down(layout, point, pointer)
-    :move(point, pointer) => picker.pointer_move(point, pointer)
+    :press(touch, pointer) => return picker.pointer_down(layout, touch.point, pointer, touch.snap)
+    :move(touch, pointer) => picker.pointer_move(touch.point, pointer, touch.snap)
     :release(pointer) => picker.pointer_up(pointer)
     :cancel_pointer(pointer) => picker.pointer_cancel(pointer)
     :leave(field) => picker.leave(field)
@@ -196,13 +225,13 @@ pub fn press_and_be_distracted(
 pub fn drag_and_be_distracted(
   edit picker: Picker,
   layout: Layout,
-  start: Point,
+  start: Touch,
   finger: Int,
   distractions: [Distraction],
 ) -> ProofOnly<Bool> {
   claim result
 
-  if not picker.pointer_down(layout, start, finger) { return proof_only(true) }
+  if not picker.pointer_down(layout, start.point, finger, start.snap) { return proof_only(true) }
   spec pressed = picker
   for distraction in distractions {
     if distraction is :press(_, pointer)
