@@ -358,6 +358,8 @@ pub fn type_slowly(edit picker: Picker, text: Str, color: Rgba) -> Bool {
   }
 
   prove if is_color { fields.hex_digits(text) == digits }
+
+  // So the last character completes a color, which `type_text` reports exactly.
   prove if is_color { fields.stands_for(text, color, picker.has_opacity) }
   picker.type_text(:hex, text)
   look(picker).remembers(look(first))
