@@ -51,7 +51,7 @@ no length, or at a place that isn't finite, panics, so leave a hidden one out of
 ## Events
 | Call | When |
 |-|-|
-| `pointer_down(layout, point)`, `pointer_move(point)`, `pointer_up()` | On pointer events. The first returns whether a drag began, so that you can capture the pointer. For touch, pass the finger's id last |
+| `pointer_down(layout, point)`, `pointer_move(point)`, `pointer_up()` | On pointer events. The first returns whether a drag began, so that you can capture the pointer. For touch, pass the finger's id after any point. A press or a move also takes `snap: true` (see "Snapping") |
 | `pointer_cancel()` | When the system cancels a pointer, with the finger's id for touch. It undoes that pointer's drag, and nothing else |
 | `press(channel, key)` | On a slider key: `:increase`, `:decrease`, `:page_up`, `:page_down`, `:home` or `:end`. The channel needs no slider, so this also gives keys to a ring or a shade area |
 | `type_text(field, text)` | When the user changes a field's text. It's ignored while another control is in use (see "Late text"). Hexadecimal has three or six digits, and the `#` is optional. That field also takes an opacity and CSS (see below) |
@@ -60,6 +60,38 @@ no length, or at a place that isn't finite, panics, so leave a hidden one out of
 | `follow(color)` | When your app's own copy of the color changes. During a drag, typing or a run of keys, it refuses a different color and returns false, so use `choose` for one that has to win |
 | `cancel()` | On Escape. It undoes the drag, typing or run of keys that's under way |
 | `accept()`, `revert()` | To make the current color the previous one, or to go back to the previous one |
+
+## Snapping
+Pass `snap: true` with a press or a move to land on round numbers, as when Shift is held. Each event
+goes by its own request. So when Shift goes down or up during a drag, move to the same point again.
+
+```stet
+track = Slider {
+  channel: :hue,
+  from: Point { x: 0, y: 0 },
+  to: Point { x: 360, y: 0 },
+  thickness: 10,
+}
+
+layout = Layout { controls: [:slider(track)], marker_radius: 6 }
+
+var picker = Picker(Rgb { red: 102, green: 153, blue: 204 })
+_ = picker.pointer_down(layout, Point { x: 94, y: 0 }, snap: true)
+Console.print("{picker.reading(:hue)}")  // 90
+picker.pointer_move(Point { x: 94, y: 0 }, snap: false)
+Console.print("{picker.reading(:hue)}")  // 94
+```
+
+| Channel | Its steps, from 0 |
+|-|-|
+| Hue | 15 degrees. On the ring, 360 is 0, and a slider still ends at 360 |
+| Saturation, value and opacity | 10 percent. The square and the triangle round their two separately |
+| Red, green and blue | 17, which gives `00`, `11` and so on to `ff` |
+
+Each channel that the drag sets goes to the nearest step, with halves going up, and the others keep
+their fractions. Where the triangle snaps to black, it sets no saturation. A marker that's taken
+hold of keeps its color while the pointer is just where it pressed. Elsewhere it keeps its offset
+from the pointer, and snaps from there. Keys, fields, swatches and painting don't snap.
 
 ## Opacity
 A picker has opacity if you open it with `Picker.with_opacity`, and `picker.has_opacity` tells. Its
@@ -180,19 +212,24 @@ Opacity:
 - A picker without opacity is always opaque. An opacity key or field, and a swatch or a copy that
   isn't opaque, change nothing in it, and it takes a press as if there were no opacity slider.
 
-Drags and keys:
+Drags, with or without snapping, and keys:
 - The shade area never changes the hue, the ring changes nothing else, and a slider leaves the other
   two channels of its kind exactly as they were.
 - Moving the pointer never hands a drag to another control, and going back to where it was pressed
-  gives the same color again. Other fingers, even canceled ones, can't affect it. Nor can `follow`,
-  `leave` or any field's text.
+  gives the same color again, if that move has the press's `snap`. Other fingers, even canceled
+  ones, can't affect it. Nor can `follow`, `leave` or any field's text.
 - A press goes to the nearest marker within `marker_radius`, or else to the first control listed
   under it. Where the markers are, the distance to them, and which points are on a ring, a triangle
   or a slider are only tested.
-- The square takes presses up to its edges and no further, to within a millionth of a unit. A drag
-  on it puts the marker at its nearest point, to within 1 in 50,000 of each side, and a marker
-  that's held keeps its offset from the pointer. All that is proved for sides from 0.001 to a
-  million, a top left corner within a million of the origin, and a pointer within a billion.
+- The square takes presses up to its edges and no further, to within a millionth of a unit. A move
+  on it that doesn't snap puts the marker at its nearest point, to within 1 in 50,000 of each side,
+  and a marker that's held keeps its offset from the pointer. All that is proved for sides from
+  0.001 to a million, a top left corner within a million of the origin, and a pointer within a
+  billion.
+- A press or a move that snaps puts each channel that its control sets exactly on a step, with no
+  hidden fraction, and the ring never gives 360. The exception is a held marker with the pointer
+  just where it pressed, whose color is as it was. Which step a point gives is only tested.
+- A move that doesn't snap gives the same color whatever was snapped earlier in its drag.
 - On a channel that the picker has, each key moves the reading by its step, and stops at the ends.
   Short of an end, the opposite key gives the same color and readings back.
 - Leaving a field ends only its own typing or run of keys.
@@ -205,6 +242,8 @@ about several calls in a row are in proved.stet.
   The prover can't follow their sines and distances. They're compared with plain geometry
   (tests/shapes.tests) on generated controls of many sizes, places and angles.
 - In the same way, where each marker is for a color, and so which color a point picks.
+- That a point snaps to its nearest step, with halves going up. Each snapped drag is compared with
+  the same one without snapping (tests/steps.tests).
 - That a tie between markers goes to the first one listed.
 - Which shade is taken, where several of the remembered hue round to a new color.
 - Which text is valid CSS, and which numbers it holds.
