@@ -242,8 +242,8 @@ about several calls in a row are in proved.stet.
   The prover can't follow their sines and distances. They're compared with plain geometry
   (tests/shapes.tests) on generated controls of many sizes, places and angles.
 - In the same way, where each marker is for a color, and so which color a point picks.
-- That a point snaps to its nearest step, with halves going up. Each snapped drag is compared with
-  the same one without snapping (tests/steps.tests).
+- That a point snaps to its nearest step, with halves going up. Generated drags are compared with
+  plain geometry, or with the same drag without snapping (tests/steps.tests).
 - That a tie between markers goes to the first one listed.
 - Which shade is taken, where several of the remembered hue round to a new color.
 - Which text is valid CSS, and which numbers it holds.

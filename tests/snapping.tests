@@ -126,6 +126,13 @@ test "a half of the triangle or a slider goes up too" {
   expect pressed(0x6699ccff, at(8.499, 240)).reading(:red) == 0
 }
 
+test "red snaps from the pointer, and not from the byte that it would show" {
+  var picker = pressed(0x6699ccff, at(59.497, 240))
+  expect picker.reading(:red) == 51
+  picker.pointer_move(at(59.497, 240))
+  expect picker.reading(:red) == 60
+}
+
 test "where the triangle snaps to black, it keeps the saturation and its fraction" {
   before = open(0xe67e22ff)
   var picker = pressed(0xe67e22ff, at(461, 137))

@@ -1,8 +1,8 @@
-// A snapped drag on generated controls, beside the same drag without snapping, which resting.tests
-// compares with plain geometry.
-import colorpicker { Channel, Control, Layout, Picker }
-import ./helpers { rgb, slider }
-import ./shapes { Degrees, Shade, Shape, somewhere_inside, toward }
+// A snapped drag on generated controls. A slider is compared with plain geometry, and the others
+// with the same drag without snapping, which resting.tests compares with that geometry.
+import colorpicker { Channel, Control, Layout, Picker, Point }
+import ./helpers { at, rgb, slider }
+import ./shapes { Degrees, Shade, Shape, gap, resting_place, somewhere_inside, toward }
 
 // A reading with its fraction. The helpers' sliders have a pixel for each unit.
 fn exact(picker: Picker, channel: Channel) -> F64 { picker.marker(slider(channel)).x }
@@ -21,7 +21,16 @@ fn sets(control: Control, channel: Channel, snapped: Picker) -> Bool {
   }
 }
 
-fn expect_snapped(control: Control, before: Picker, plain: Picker, snapped: Picker) {
+// A drag as it would be without snapping: its picker, and where plain geometry rests its marker.
+data Unsnapped { picker: Picker, place: Point }
+
+// A slider goes by its place, since a red, green or blue one has already rounded to a byte.
+fn Unsnapped.reading(self, control: Control, channel: Channel) -> F64 {
+  :slider(track) = control else return exact(@picker, channel)
+  gap(track.from, @place) / gap(track.from, track.to) * F64(channel.maximum)
+}
+
+fn expect_snapped(control: Control, before: Picker, plain: Unsnapped, snapped: Picker) {
   is_rgb = control is :slider(track) and track.channel.is_rgb
   for channel in Channel.all {
     if sets(control, channel, snapped) {
@@ -29,7 +38,7 @@ fn expect_snapped(control: Control, before: Picker, plain: Picker, snapped: Pick
       expect reading % step_of(channel) == 0
       expect (exact(snapped, channel) - F64(reading)).abs() < 1e-9
 
-      apart = (F64(reading) - exact(plain, channel)).abs()
+      apart = (F64(reading) - plain.reading(control, channel)).abs()
       distance = if control is :ring(_) { min(apart, 360.0 - apart) } else { apart }
       expect distance <= F64(step_of(channel)) / 2.0 + 1e-9
       if control is :ring(_) { expect reading != 360 }
@@ -46,19 +55,24 @@ test "a snapped drag puts its channels on their nearest steps, and leaves the ot
 ) {
   control = shape.control()
   before = shade.picker()
-  (press, marker_radius) = if grip is some(direction) {
-    (toward(before.marker(control), F64(direction), 5), 6.0)
+  (press, offset, marker_radius) = if grip is some(direction) {
+    (toward(before.marker(control), F64(direction), 5), toward(at(0, 0), F64(direction), 5), 6.0)
   } else {
-    (somewhere_inside(control, shade), 0.0)
+    (somewhere_inside(control, shade), at(0, 0), 0.0)
   }
 
   layout = Layout { controls: [control], marker_radius }
   var plain = copy before, snapped = copy before
   expect plain.pointer_down(layout, press) and snapped.pointer_down(layout, press, snap: true)
-  if grip is none { expect_snapped(control, before, plain, snapped) }
+  if grip is none {
+    place = resting_place(control, shade, press)
+    expect_snapped(control, before, Unsnapped { picker: plain, place }, snapped)
+  }
+
   for pointer in shape.surroundings() {
     plain.pointer_move(pointer)
     snapped.pointer_move(pointer, snap: true)
-    expect_snapped(control, before, plain, snapped)
+    place = resting_place(control, shade, at(pointer.x - offset.x, pointer.y - offset.y))
+    expect_snapped(control, before, Unsnapped { picker: plain, place }, snapped)
   }
 }
