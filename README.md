@@ -183,41 +183,49 @@ clear of that:
 ## What's proved
 Colors and text:
 - Each of the 16,777,216 colors is reported exactly when it's opened with, chosen or typed, with any
-  opacity if the picker has one. So is a number that's typed in the field of a channel that it has.
-  For typing, that's whenever no other control is in use. Dropping the spaces around the digits is
-  only tested.
-- The color that's read from pasted CSS is reported exactly too, and a decimal of any length becomes
-  the nearest byte, with halves going up. Finding the numbers in that text is only tested.
+  opacity if the picker has one. So is a number that's typed in the field of a channel that it has,
+  though one that the field already shows keeps its hidden fraction. Typing counts only when no
+  other control is in use. Dropping the spaces around the digits is only tested.
+- The color that's read from pasted CSS is reported exactly too. Its opacity, however many places it
+  has, becomes the nearest byte, with halves going up. Finding the numbers in that text is only
+  tested.
 - During a drag, typing or a run of keys, no text that's sent to another field changes anything.
 - A gray or black that's reached by a swatch, by typing or by a red, green or blue slider has the
-  hue from before, and black has the saturation too. So does the triangle's black corner. "Before"
-  is before the whole drag, run of keys or typing, so the hue lasts through a gray that's typed a
-  character at a time. A color that's typed in full on the way takes its place.
+  hue from before, and black has the saturation too. So does the triangle's black corner. The
+  square's bottom edge keeps only the hue, since it still sets the saturation.
 - Any color from a swatch, `follow`, hexadecimal text or a red, green or blue control keeps the hue
   from before, if some shade of that hue rounds to it. It keeps the saturation too, if one of those
   shades has it.
-- A field that's being typed in shows just what was typed. Whenever a field's text stands for a
-  color or a reading, it's the current one, and otherwise the color is that one from before.
+- A field that's being typed in shows just what was typed. If that text is valid, it's the current
+  color or reading. If it isn't, the picker has the color from before.
 - Half-typed text and a run of keys last through pointer moves, presses that hit no control,
   canceled pointers, `follow`, and leaving another field or sending it text.
 - Leaving a field, releasing the pointer, pressing on a marker, or sending the picker its own color
   or text never changes the color.
 - Only `accept` changes the previous color, and `revert` restores it with its hue, saturation and
-  opacity. `cancel` undoes the whole of a drag, some typing or a run of keys.
+  opacity. That `previous()` and `previous_rgba()` report it is only tested.
+- `cancel` undoes the whole of a drag, some typing or a run of keys. A run is on one channel, so a
+  key on another channel begins a new one.
+
+In these rules, "before" means before the whole drag, run of keys or typing, so a gray that's typed
+a character at a time keeps the hue. But a color that's typed in full on the way becomes the new
+"before". Any six digits are a full color, even those that are left while you edit or erase eight.
 
 Opacity:
 - Its slider, keys and field change nothing else. No other slider, key, number, ring or shade area
   changes it, and nor does a swatch or a copy that has none.
-- A swatch, a copy or a color's text with the byte that it already has doesn't move it at all.
+- A swatch, a copy or a color's text with the byte that it already has doesn't move it at all. Eight
+  digits that are typed one at a time can move it, since the first six make it opaque.
 - A picker without opacity is always opaque. An opacity key or field, and a swatch or a copy that
   isn't opaque, change nothing in it, and it takes a press as if there were no opacity slider.
 
 Drags, with or without snapping, and keys:
-- The shade area never changes the hue, the ring changes nothing else, and a slider leaves the other
-  two channels of its kind exactly as they were.
-- Moving the pointer never hands a drag to another control, and going back to where it was pressed
-  gives the same color again, if that move has the press's `snap`. Other fingers, even canceled
-  ones, can't affect it. Nor can `follow`, `leave` or any field's text.
+- The shade area never changes the hue, and the ring changes only the hue. A slider for red, green
+  or blue leaves the other two exactly as they were, and so does one for hue, saturation or value.
+- Moving the pointer never hands a drag to another control. Other fingers, even canceled ones, can't
+  affect the drag. Nor can `follow`, `leave` or any field's text.
+- Going back to where a drag was pressed, with the same `snap`, gives the color that the press gave.
+  That the opacity's slider gives the same opacity again is only tested.
 - A press goes to the nearest marker within `marker_radius`, or else to the first control listed
   under it. Where the markers are, the distance to them, and which points are on a ring, a triangle
   or a slider are only tested.
@@ -230,11 +238,12 @@ Drags, with or without snapping, and keys:
   hidden fraction, and the ring never gives 360. The exception is a held marker with the pointer
   just where it pressed, whose color is as it was. Which step a point gives is only tested.
 - A move that doesn't snap gives the same color whatever was snapped earlier in its drag.
-- On a channel that the picker has, each key moves the reading by its step, and stops at the ends.
-  Short of an end, the opposite key gives the same color and readings back.
+- On a channel that the picker has, a key moves the reading by 1, a page key by 10, and Home or End
+  all the way. They stop at the ends. Short of an end, the opposite key undoes a move of 1 or 10,
+  and gives the same color and readings back.
 - Leaving a field ends only its own typing or run of keys.
 
-No call panics. The one check at run time is of a control or a layout as you build it. The laws
+No call panics, though building an impossible control or layout does (see "Laying it out"). The laws
 about several calls in a row are in proved.stet.
 
 ## What's only tested
