@@ -45,3 +45,44 @@ tested. The committed code has neither slip.
 - `previous()` and `previous_rgba()` return the current color.
 - A press on the opacity's track that doesn't snap sets it to 0. The law about going back to where
   a drag was pressed doesn't compare the opacity.
+
+## 2027-01-08, at 6ad8dea
+No bug found. This looked where the review above didn't.
+
+### What was tried
+- 8,000 sessions (567,000 events) that mix two fingers, snapping, keys, typing, swatches, `follow`,
+  Escape, `accept` and `revert`, with and without opacity, and with many grays and near blacks.
+  After each event, the colors, readings, hidden fractions, texts and statuses were compared with a
+  separate model. It took the triangle's geometry and the choice among fitting shades on trust.
+- The promise that older programs get the same answers: one caller was built with this version, with
+  the one before snapping and with the one before opacity, and given over 200,000 events for each.
+  A caller that passes `Picker.pointer_move` as a function still compiles too.
+- 150,000 swatches close to the current color, whose readings stay within rounding of the usual
+  formula.
+- The package inside a web page, and a caller's `stet release` and `stet prove deps`.
+- Echoes that come after a release, and text that's abandoned halfway.
+
+### Gaps for the owner to decide
+The six above are still open. README.md or NOTES.md allows these too. The worst is first.
+
+7. **A late echo can lose the hue or saturation for good.** README.md says that it "shows until the
+   next one does", but the next one brings back only the bytes. In each case here, the app echoes
+   two of the drag's own colors through `follow`, in order, just after the release.
+   - Open on #6699cc, choose #808080, and drag red to #ab8080 and back. The hue is 210. After the
+     echoes #ab8080 and #808080 it's 0, so End on the saturation gives #800000. SPEC.md says that
+     dragging through gray and back keeps the hue.
+   - Open on #6699cc, and drag the square from #737980 to black at a saturation of 90. After the
+     echoes #737980 and #000000, the saturation is 10.
+   - Open on #6699cc, type a value of 2, and drag the ring from 0 to a snapped 105. After the echoes
+     #050303 and #030503, the hue is 120, and the saturation has gone from 50 to 40.
+8. **Two backspaces can make a color see-through.** Open with opacity on #6699ccff, backspace to
+   `#6699`, and click in the square. Those four digits stand as #66669999, so the click gives a hue
+   of 240 at 60 percent opacity, and Escape goes back only to #66669999. Leaving the field keeps
+   that color too. A picker without opacity stays on #6699cc. The ticket for opacity asked for four
+   digits, but rule 6 says that half-typed text is never taken for a color.
+9. **A typed gray can keep a tint.** Open on #6699cc, set the saturation to 5, and type `#111111`.
+   The saturation still reads 5, so End on the value gives #f2f9ff and not white. SPEC.md asks to
+   remember the saturation, but a user who typed a gray may expect 0.
+10. **Escape undoes only half of an edit in one field.** Open on #6699cc, type `10` in red's field,
+    and press its Increase key. Escape gives a red of 10 and not 102, and a second one does nothing.
+    Keys and then typing go the same way. This is gap 5 within a single channel.
