@@ -586,3 +586,6 @@ internal spec fn Picker.is_in_drag_of(self, other: Picker, pointer: Int) -> Bool
     and @has_opacity == other.has_opacity
     and (@drag()?.pointer == pointer or @current == other.current)
 }
+
+// And it has exactly the color of `other`, with the hue, saturation and fractions that it hides.
+internal spec fn Picker.has_color_of(self, other: Picker) -> Bool { @current == other.current }

@@ -395,3 +395,27 @@ pub fn edit_and_cancel(edit picker: Picker, field: Field, texts: [Text]) -> Bool
 
   not has_typed or (picker.cancel() and look(picker) == look(first))
 }
+
+// Whatever was typed earlier in an edit, text gives the color that it would have given at once.
+// The number that a field began with is left out, since it would have been ignored at first.
+pub fn edit_and_type(
+  edit picker: Picker,
+  field: Field,
+  earlier: [Text],
+  text: Str,
+) -> ProofOnly<Bool> {
+  proved require picker.listens_to(field)
+
+  claim result
+
+  picker.leave(field)
+  first = copy picker
+  if field != :hex and text == first.text(field) { return proof_only(true) }
+
+  var direct = copy picker
+  direct.type_text(field, text)
+  for typed in earlier { picker.type_text(field, typed) }
+
+  picker.type_text(field, text)
+  proof_only(picker.has_color_of(direct))
+}

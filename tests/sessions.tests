@@ -264,6 +264,23 @@ test "a drag, typing or a run of keys lasts just as long as it should" (
   }
 }
 
+test "text gives the same color whatever was typed earlier in its edit" (
+  first: Opening,
+  steps: List<Step>,
+  texts: List<(Swatch, Byte, TypedSize)>,
+) {
+  var picker = after(first, steps)
+  picker.accept()
+  before = copy picker
+  for (swatch, alpha, size) in texts {
+    var direct = copy before
+    play(edit direct, :type_hex(swatch, alpha, size))
+    play(edit picker, :type_hex(swatch, alpha, size))
+    expect look(picker) == look(direct)
+    if picker.text_status(:hex) != :valid { expect look(picker) == look(before) }
+  }
+}
+
 test "follow acts as a swatch, except during a drag, typing or a run of keys" (
   first: Opening,
   steps: List<Step>,
