@@ -26,25 +26,26 @@
 11. A slider or ring that snaps sets its channel to exactly a step, with no hidden fraction. A marker
     that I hold doesn't snap while the pointer is just where it pressed.
 12. A move without snapping gives the same color whatever was snapped earlier in that drag.
+13. The color that my text gives doesn't depend on what I typed earlier in that edit.
 
 ## Other rules
-- Text that's incomplete or invalid shows the last color that was typed in full (six or eight
-  digits, or CSS), or else the color from before the typing. Three digits are a color for as long as
-  they stand, and so are four in a picker with opacity.
+- Any text works from the color before the edit, for the remembered hue, saturation and fractions.
+  Text that's incomplete or invalid gives that color. Three digits are a color for as long as they
+  stand, and so are four in a picker with opacity.
 - Late text that counts as typing shuts out the other fields, as any typing does.
 - A number that's out of range is invalid, and isn't clamped. Signs and fractions are invalid too.
 - A field that isn't being typed in shows a whole number, or the color as lowercase `#rrggbb`.
   That's `#rrggbbaa` if the opacity's byte isn't 255.
 - The opacity keeps its fraction, and is reported as the nearest byte, with halves going up. A
   swatch, a copy or a color's text with that same byte leaves the fraction alone. But a number in
-  the opacity's own field is exact, and six digits on the way to eight have already made it opaque.
+  the opacity's own field is exact.
 - Pasted CSS is opaque if its opacity rounds to 255, so a picker without opacity takes `0.999`.
 - In pasted CSS, a number may have leading zeros and an opacity any number of places. A point needs
   a digit after it, and a slash needs no spaces. Tabs and line breaks count as spaces.
 - A picker without opacity paints nothing for an opacity slider, and a press goes to whatever is
   under it. An opacity key, or a swatch that it refuses, doesn't end the control in use.
-- During a drag, some typing or a run of keys, a gray has the hue from when that began (or from the
-  last color typed in full), and not the hue of whatever was passed on the way.
+- During a drag, some typing or a run of keys, a gray has the hue from when that began, and not the
+  hue of whatever was passed on the way.
 - A very dark or pale color can show different readings depending on what came before, since many
   hues and saturations round to it.
 - A key moves by 1, and a page key by 10. The hue stops at 0 and 360, and only the ring wraps.

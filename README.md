@@ -198,6 +198,9 @@ Colors and text:
   shades has it.
 - A field that's being typed in shows just what was typed. If that text is valid, it's the current
   color or reading. If it isn't, the picker has the color from before.
+- Text gives the same color, hue, saturation and fractions whatever was typed earlier in that edit.
+  The exception is the number that a field began with, which is ignored at first, and exact if it's
+  typed again.
 - Half-typed text and a run of keys last through pointer moves, presses that hit no control,
   canceled pointers, `follow`, and leaving another field or sending it text.
 - Leaving a field, releasing the pointer, pressing on a marker, or sending the picker its own color
@@ -208,14 +211,13 @@ Colors and text:
   key on another channel begins a new one.
 
 In these rules, "before" means before the whole drag, run of keys or typing, so a gray that's typed
-a character at a time keeps the hue. But a color that's typed in full on the way becomes the new
-"before". Any six digits are a full color, even those that are left while you edit or erase eight.
+a character at a time keeps the hue.
 
 Opacity:
 - Its slider, keys and field change nothing else. No other slider, key, number, ring or shade area
   changes it, and nor does a swatch or a copy that has none.
-- A swatch, a copy or a color's text with the byte that it already has doesn't move it at all. Eight
-  digits that are typed one at a time can move it, since the first six make it opaque.
+- A swatch, a copy or a color's text with the byte that it already has doesn't move it at all.
+  Text with the byte from before brings back the fraction from before.
 - A picker without opacity is always opaque. An opacity key or field, and a swatch or a copy that
   isn't opaque, change nothing in it, and it takes a press as if there were no opacity slider.
 

@@ -42,10 +42,8 @@ type Input = dragging(Drag) | keys(Channel) | typing(Draft)
 // `grip` is where the pointer took hold of the marker, if it did.
 type Drag { control: Control, pointer: Int, grip: Point? }
 
-// What's in the field that's being typed in. While that isn't valid, the color is `settled`, which
-// is the last one typed in full, or else the one from before the typing. So the "#808"
-// on the way to "#808080" is forgotten, and so is the "30" on the way to a mistaken "300".
-type Draft { field: Field, text: Text, settled: Hsv }
+// What's in the field that's being typed in.
+type Draft { field: Field, text: Text }
 
 pub type Picker { current: Hsv, accepted: Hsv, gesture: Gesture?, pub readonly has_opacity: Bool }
   claim if @gesture is some(gesture) { gesture.allows(@current, @has_opacity) }
@@ -410,17 +408,17 @@ fn Picker.start_of_keys(self, channel: Channel) -> Hsv {
 pub fn Picker.type_text(edit self, field: Field, text: Str) {
   spec is_heard = (old self).listens_to(field)
   spec is_new = is_heard and text != (old self).text(field)
-  spec settled = (old self).settled(field)
+  spec before = (old self).start_of_typing(field)
 
   claim if is_heard {
     @text(field) == text and is_shown_by(field, text, @current, @has_opacity)
   }
 
   claim if not is_new { identical(self, old self) }
-  claim if is_new and field is :hex { remembers(settled, @current) }
+  claim if is_new and field is :hex { remembers(before, @current) }
   claim if field is :hex { remembers_opacity(old @current, @current) }
-  claim if is_new and field is :number(channel) { only_moves(channel, settled, @current) }
-  claim if is_new and fields.status(field, text, @has_opacity) != :valid { @current == settled }
+  claim if is_new and field is :number(channel) { only_moves(channel, before, @current) }
+  claim if is_new and fields.status(field, text, @has_opacity) != :valid { @current == before }
 
   // A number is taken exactly, with no fraction that its reading would hide.
   claim if is_new
@@ -433,15 +431,9 @@ pub fn Picker.type_text(edit self, field: Field, text: Str) {
   if @gesture is some(gesture) and gesture.field() != field { return }
   if text == @text(field) { return }
 
-  start = if @draft(field) is not none and @gesture is some(gesture) {
-    gesture.start
-  } else {
-    @current
-  }
-
-  var draft = Draft { field, text, settled: @settled(field) }
-  color = draft.read(@has_opacity)
-  @current = color
+  start = @start_of_typing(field)
+  draft = Draft { field, text }
+  @current = draft.color(start, @has_opacity)
   @gesture = Gesture { start, input: :typing(draft) }
 }
 
@@ -473,22 +465,20 @@ fn Picker.draft(self, field: Field) -> read Draft? {
   if gesture.input is :typing(draft) and draft.field == field { draft } else { none }
 }
 
-fn Picker.settled(self, field: Field) -> Hsv { @draft(field)?.settled else @current }
+fn Picker.start_of_typing(self, field: Field) -> Hsv {
+  if @draft(field) is not none and @gesture is some(gesture) { gesture.start } else { @current }
+}
 
-// Returns the color that the text stands for, and settles on it if it's typed in full.
-fn Draft.read(edit self, has_opacity: Bool) -> Hsv {
+// The color that the text stands for, or else the one from before the edit.
+fn Draft.color(self, start: Hsv, has_opacity: Bool) -> Hsv {
   match @field {
     :hex => match fields.read_color(@text, has_opacity) {
-      :color(color) => {
-        @settled = color.remembering(@settled)
-        @settled
-      }
-      :shorthand(color) => color.remembering(@settled)
-      :incomplete | :invalid => @settled
+      :color(color) | :shorthand(color) => color.remembering(start)
+      :incomplete | :invalid => start
     }
     :number(channel) => match fields.read_number(@text, channel) {
-      :number(number) => channels.with_level(@settled, channel, number * channels.unit(channel))
-      :incomplete | :invalid => @settled
+      :number(number) => channels.with_level(start, channel, number * channels.unit(channel))
+      :incomplete | :invalid => start
     }
   }
 }
@@ -529,8 +519,9 @@ spec fn Gesture.allows(self, color: Hsv, has_opacity: Bool) -> Bool {
     :dragging(drag) => stays_with(drag.control, @start, color)
     :keys(channel) => only_moves(channel, @start, color)
       and color == channels.with_level(@start, channel, channels.level(color, channel))
-    :typing(draft) =>
-      is_shown_by(draft.field, draft.text, color, has_opacity) and draft.allows(color, has_opacity)
+    :typing(draft) => is_shown_by(draft.field, draft.text, color, has_opacity)
+      and draft.allows(@start, color, has_opacity)
+      and color == draft.color(@start, has_opacity)
   }
 }
 
@@ -539,20 +530,18 @@ spec fn Gesture.is_opaque(self) -> Bool {
   @start.opacity == colors.full and match @input {
     :dragging(drag) => drag.control is not :slider(slider) or slider.channel != :opacity
     :keys(channel) => channel != :opacity
-    :typing(draft) => draft.field != :number(:opacity) and draft.settled.opacity == colors.full
+    :typing(draft) => draft.field != :number(:opacity)
   }
 }
 
-// The color is the settled one, unless the text is a shorthand or a number, which only move it as
-// far as they have to.
-spec fn Draft.allows(self, color: Hsv, has_opacity: Bool) -> Bool {
-  match @field {
-    :hex => remembers(@settled, color)
-      and remembers_opacity(@settled, color)
-      and (color.opacity == @settled.opacity or color.opacity == color.rgba().hsv().opacity)
-      and (fields.read_color(@text, has_opacity) is :shorthand(_) or color == @settled)
-    :number(channel) => only_moves(channel, @settled, color)
-      and (fields.read_number(@text, channel) is :number(_) or color == @settled)
+// The color is the one from before the edit, unless the text is valid, and then it has only moved
+// as far as it had to.
+spec fn Draft.allows(self, start: Hsv, color: Hsv, has_opacity: Bool) -> Bool {
+  (fields.status(@field, @text, has_opacity) == :valid or color == start) and match @field {
+    :hex => remembers(start, color)
+      and remembers_opacity(start, color)
+      and (color.opacity == start.opacity or color.opacity == color.rgba().hsv().opacity)
+    :number(channel) => only_moves(channel, start, color)
   }
 }
 
@@ -573,10 +562,9 @@ internal spec fn Picker.is_keying_from(self, first: Picker, channel: Channel) ->
     and pressed == channel
 }
 
-// For those laws too: typing in this field began at the color of `first`, and has settled on that
-// of `settled`.
-internal spec fn Picker.is_typing_from(self, first: Picker, settled: Picker, field: Field) -> Bool {
-  @gesture?.start == first.current and @draft(field)?.settled == settled.current
+// For those laws too: typing in this field began at the color of `first`.
+internal spec fn Picker.is_typing_from(self, first: Picker, field: Field) -> Bool {
+  @gesture?.start == first.current and @draft(field) is not none
 }
 
 // And this pointer's drag is the same one as in `other`, though it may have reached another color.

@@ -1,6 +1,5 @@
 // Laws about several calls in a row, in terms of what an app can see. Users can't import this.
 // Those about typing begin with no other control in use, since the text is ignored otherwise.
-import unicode
 import ./colorpicker { Channel, Field, Layout, Picker, Point, Rgb, Rgba, SliderKey, Square }
 import ./controls { is_ordinary, rests_nearest }
 import ./fields
@@ -321,40 +320,23 @@ pub fn press_and_cancel(edit picker: Picker, channel: Channel, keys: [SliderKey]
 }
 
 // A color that's typed a character at a time is reported exactly. If it's a gray, it has the hue
-// from before the typing, whatever its first three or four digits stood for. Eight digits begin
-// with a color of six, and `edit_and_cancel` goes on from there.
+// from before the typing, whatever its first three, four or six digits stood for.
 pub fn type_slowly(edit picker: Picker, text: Str, color: Rgba) -> Bool {
   proved require picker.listens_to(:hex)
 
   spec digits = text.trim_prefix("#").bytes
   spec is_color = fields.spells(digits, color) and (old picker.has_opacity or digits.size is 3 | 6)
-  spec is_short = is_color and digits.size <= 6
 
   claim if is_color { picker.rgba() == color }
-  claim if is_short { result }
+  claim result
 
   picker.leave(:hex)
   first = copy picker
   for size in 0..text.size {
     invariant picker.listens_to(:hex) and picker.has_opacity == first.has_opacity
-    invariant if is_short {
-      identical(picker, first) or picker.is_typing_from(first, first, :hex)
-    }
+    invariant identical(picker, first) or picker.is_typing_from(first, :hex)
 
-    // Only the whole text can have all six digits.
-    typed = text.first_bytes(size)
-    prove if is_short { fields.hex_digits(typed).size < 6 }
-
-    // Nor is any part of it CSS.
-    prove if is_short {
-      every byte in unicode.trim(typed).bytes { byte == '#' or digit_of(byte) < 16 }
-    }
-
-    prove if is_short {
-      fields.read_color(typed, picker.has_opacity) is not :color(_)
-    }
-
-    picker.type_text(:hex, typed)
+    picker.type_text(:hex, text.first_bytes(size))
   }
 
   prove if is_color { fields.hex_digits(text) == digits }
@@ -365,8 +347,8 @@ pub fn type_slowly(edit picker: Picker, text: Str, color: Rgba) -> Bool {
   look(picker).remembers(look(first))
 }
 
-// However a field's text is edited, the color works from the last one that was typed in
-// full, or else from the one before the typing. Escape undoes all of it.
+// However a field's text is edited, the color works from the one before the typing. Escape undoes
+// all of it.
 pub fn edit_and_cancel(edit picker: Picker, field: Field, texts: [Text]) -> Bool {
   proved require picker.listens_to(field)
 
@@ -374,23 +356,16 @@ pub fn edit_and_cancel(edit picker: Picker, field: Field, texts: [Text]) -> Bool
 
   picker.leave(field)
   first = copy picker
-  var settled = copy picker, has_typed = false
+  var has_typed = false
   for text in texts {
-    invariant if has_typed {
-      picker.is_typing_from(first, settled, field)
-    } else {
-      identical(picker, first) and identical(settled, first)
-    }
+    invariant if has_typed { picker.is_typing_from(first, field) } else { identical(picker, first) }
 
     if text != picker.text(field) { has_typed = true }
     picker.type_text(field, text)
-    if picker.text_status(field) != :valid and look(picker) != look(settled) { return false }
+    if picker.text_status(field) != :valid and look(picker) != look(first) { return false }
 
     is_rgb = field is not :number(channel) or channel.is_rgb
-    if is_rgb and not look(picker).remembers(look(settled)) { return false }
-    if field == :hex and fields.read_color(text, picker.has_opacity) is :color(_) {
-      settled = picker
-    }
+    if is_rgb and not look(picker).remembers(look(first)) { return false }
   }
 
   not has_typed or (picker.cancel() and look(picker) == look(first))
@@ -414,7 +389,12 @@ pub fn edit_and_type(
 
   var direct = copy picker
   direct.type_text(field, text)
-  for typed in earlier { picker.type_text(field, typed) }
+  for typed in earlier {
+    invariant picker.has_opacity == first.has_opacity
+    invariant identical(picker, first) or picker.is_typing_from(first, field)
+
+    picker.type_text(field, typed)
+  }
 
   picker.type_text(field, text)
   proof_only(picker.has_color_of(direct))

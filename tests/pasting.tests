@@ -43,13 +43,13 @@ test "CSS that's unfinished or wrong leaves the color" {
   expect picker.text_status(:hex) == status and picker.rgba() == rgba(0x6699cc80)
 }
 
-test "editing valid CSS works from its color, as it would from eight digits" {
+test "editing valid CSS works from the color before it, as editing eight digits does" {
   var picker = Picker.with_opacity(rgba(0x6699cc80))
   picker.type_text(:hex, "rgb(0 255 0 / 20%)")
   picker.type_text(:hex, "rgb(0 0 0 / 20%")
-  expect picker.rgba() == rgba(0x00ff0033)
+  expect picker.rgba() == rgba(0x6699cc80)
   picker.type_text(:hex, "rgb(0 0 0 / 20%)")
-  expect hsv_readings(picker) == (120, 100, 0)
+  expect hsv_readings(picker) == (210, 50, 0)
   expect picker.cancel() and picker.rgba() == rgba(0x6699cc80)
 }
 

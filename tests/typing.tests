@@ -44,11 +44,11 @@ test "typing a gray keeps the hue, though its first three digits are a purple" {
   expect picker.color() == rgb(128, 128, 128) and hsv_readings(picker) == (210, 0, 50)
 }
 
-test "a gray typed after a whole color keeps that color's hue" {
+test "a black typed after a whole color keeps the hue and saturation from before both" {
   var picker = Picker(sky)
   type_slowly(edit picker, :hex, "#00ff00")
   type_slowly(edit picker, :hex, "#000000")
-  expect hsv_readings(picker) == (120, 100, 0)
+  expect hsv_readings(picker) == (210, 50, 0)
 }
 
 test "erasing the text and leaving doesn't change the color" {
@@ -60,12 +60,12 @@ test "erasing the text and leaving doesn't change the color" {
   expect picker.text_status(:hex) == :valid
 }
 
-test "a stray key after a whole color doesn't lose it" {
+test "a stray key after a whole color gives the color from before" {
   var picker = Picker(sky)
   type_slowly(edit picker, :hex, "#123456x")
   expect picker.text_status(:hex) == :invalid
   picker.leave(:hex)
-  expect picker.text(:hex) == "#123456"
+  expect picker.text(:hex) == "#6699cc"
 }
 
 test "a number that's too large isn't taken for its first digits" {
@@ -164,9 +164,10 @@ test "eight digits are typed through two shorthands and an opaque color" {
     ("#8080", :valid, 0x88008800),
     ("#80808", :incomplete, 0x6699cc80),
     ("#808080", :valid, 0x808080ff),
-    ("#8080804", :incomplete, 0x808080ff),
+    ("#8080804", :incomplete, 0x6699cc80),
     ("#80808040", :valid, 0x80808040),
-    ("#808080400", :invalid, 0x80808040),
+    ("#808080400", :invalid, 0x6699cc80),
+    ("#80808040", :valid, 0x80808040),
   ]
 
   for (text, status, color) in steps {
