@@ -473,7 +473,7 @@ fn Picker.start_of_typing(self, field: Field) -> Hsv {
 fn Draft.color(self, start: Hsv, has_opacity: Bool) -> Hsv {
   match @field {
     :hex => match fields.read_color(@text, has_opacity) {
-      :color(color) | :shorthand(color) => color.remembering(start)
+      :color(color) => color.remembering(start)
       :incomplete | :invalid => start
     }
     :number(channel) => match fields.read_number(@text, channel) {

@@ -9,8 +9,7 @@ pub type Field = hex | number(Channel)
 // Text is incomplete if more digits could finish it, or if it's CSS whose bracket isn't yet closed.
 pub type TextStatus = valid | incomplete | invalid
 
-// A shorthand, such as "#f80" or "#f808", is a color, but may also be the first half of another.
-pub type HexEntry = color(Rgba) | shorthand(Rgba) | incomplete | invalid
+pub type HexEntry = color(Rgba) | incomplete | invalid
 pub type NumberEntry = number(Int) | incomplete | invalid
 
 // Writes a color as "#rrggbb" if it's opaque, and otherwise as "#rrggbbaa".
@@ -47,19 +46,15 @@ pub fn read_color(text: Str, has_opacity: Bool) -> HexEntry {
 
 // Four or eight digits end with an opacity, and aren't a color to a picker that has none.
 fn read_hex(digits: [u8], has_opacity: Bool) -> HexEntry {
-  claim (result is :color(_))
-    == (are_hex(digits) and (digits.size == 6 or (has_opacity and digits.size == 8)))
-  claim (result is :shorthand(_))
-    == (are_hex(digits) and (digits.size == 3 or (has_opacity and digits.size == 4)))
-  claim if result is :color(color) | :shorthand(color) { spells(digits, color) }
+  claim (result is :color(_)) == (are_hex(digits) and is_color_size(digits.size, has_opacity))
+  claim if result is :color(color) { spells(digits, color) }
 
   longest = if has_opacity { 8 } else { 6 }
   if digits.size > longest or digits.any(digit => digit.to_digit(16) is none) { return :invalid }
   match digits {
-    [r, g, b] =>
-      :shorthand(Rgba { red: byte(r, r), green: byte(g, g), blue: byte(b, b), alpha: 255 })
+    [r, g, b] => :color(Rgba { red: byte(r, r), green: byte(g, g), blue: byte(b, b), alpha: 255 })
     [r, g, b, a] if has_opacity =>
-      :shorthand(Rgba { red: byte(r, r), green: byte(g, g), blue: byte(b, b), alpha: byte(a, a) })
+      :color(Rgba { red: byte(r, r), green: byte(g, g), blue: byte(b, b), alpha: byte(a, a) })
     [r1, r2, g1, g2, b1, b2] =>
       :color(Rgba { red: byte(r1, r2), green: byte(g1, g2), blue: byte(b1, b2), alpha: 255 })
     [r1, r2, g1, g2, b1, b2, a1, a2] => :color(Rgba {
@@ -103,7 +98,7 @@ pub fn status(field: Field, text: Str, has_opacity: Bool) -> TextStatus {
 
   match field {
     :hex => match read_color(text, has_opacity) {
-      :color(_) | :shorthand(_) => :valid
+      :color(_) => :valid
       :incomplete => :incomplete
       :invalid => :invalid
     }

@@ -6,7 +6,7 @@ fn read(text: Str, has_opacity: Bool = false) -> HexEntry { read_color(text, has
 
 test "hexadecimal text may have either case, spaces around it and no #" {
   expect read(each("#ff8800", "FF8800", " #Ff8800\n", "\u{a0}ff8800")) == :color(orange)
-  expect read(each("#f80", "F80")) == :shorthand(orange)
+  expect read(each("#f80", "F80")) == :color(orange)
 }
 
 test "the start of a color is incomplete" {
@@ -20,8 +20,8 @@ test "text that no more digits could mend is invalid" {
 }
 
 test "with opacity, four or eight digits give one, and three or six are opaque" {
-  expect read("#f80", true) == :shorthand(orange)
-  expect read("#f804", true) == :shorthand(Rgba { ..orange, alpha: 0x44 })
+  expect read("#f80", true) == :color(orange)
+  expect read("#f804", true) == :color(Rgba { ..orange, alpha: 0x44 })
   expect read(each("#ff8800", "#ff8800ff"), true) == :color(orange)
   expect read(" FF88004D ", true) == :color(Rgba { ..orange, alpha: 0x4d })
   expect read(each("#", "#ff", "#ff880", "#ff88004"), true) == :incomplete
