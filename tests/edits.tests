@@ -46,3 +46,38 @@ test "editing eight digits keeps the hue, though six of them are a blue" {
   picker.press(:value, :end)
   expect picker.rgba() == rgba(0xff000080)
 }
+
+test "Escape undoes typing and the keys after it" {
+  var picker = Picker.with_opacity(rgba(0x6699ccff))
+  picker.type_text(:number(:red), "10")
+  picker.press(:red, :increase)
+  expect picker.text(:hex) == "#0b99cc"
+  expect picker.cancel() and picker.text(:hex) == "#6699cc"
+}
+
+test "an emptied field gives the color from before its keys, until it's left" {
+  var picker = Picker.with_opacity(rgba(0x6699ccff))
+  picker.press(:red, :increase)
+  picker.type_text(:number(:red), "10")
+  picker.type_text(:number(:red), "")
+  expect picker.text(:hex) == "#6699cc"
+  picker.press(:red, :increase)
+  expect picker.text(:hex) == "#6799cc" and picker.text(:number(:red)) == "103"
+
+  picker.leave(:number(:red))
+  picker.type_text(:number(:red), "10")
+  expect picker.cancel() and picker.text(:hex) == "#6799cc"
+}
+
+test "a gray that keys and typing return to has the hue from before both" {
+  var picker = Picker.with_opacity(rgba(0x6699ccff))
+  picker.choose(rgb(128, 128, 128))
+  picker.press(:red, :increase)
+  picker.type_text(:number(:red), "128")
+  expect picker.text(:hex) == "#808080" and picker.reading(:hue) == 210
+
+  picker.leave(:number(:red))
+  picker.type_text(:number(:red), "129")
+  picker.press(:red, :decrease)
+  expect picker.text(:hex) == "#808080" and picker.reading(:hue) == 210
+}
