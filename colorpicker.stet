@@ -554,17 +554,15 @@ internal spec fn Picker.listens_to(self, field: Field) -> Bool {
       or (@gesture?.input is some(:keys(channel)) and field == :number(channel)))
 }
 
-// For the laws in proved.stet: a run of keys on this channel began at the color of `first`.
-internal spec fn Picker.is_keying_from(self, first: Picker, channel: Channel) -> Bool {
-  @gesture is some(gesture)
-    and gesture.start == first.current
-    and gesture.input is :keys(pressed)
-    and pressed == channel
+// The channel whose key was the last thing in the gesture that's under way.
+internal spec fn Picker.keyed(self) -> Channel? {
+  if @gesture?.input is some(:keys(channel)) { channel } else { none }
 }
 
-// For those laws too: typing in this field began at the color of `first`.
-internal spec fn Picker.is_typing_from(self, first: Picker, field: Field) -> Bool {
-  @gesture?.start == first.current and @draft(field) is not none
+// For the laws in proved.stet: an edit of this field is under way, and works from the color of
+// `first`.
+internal spec fn Picker.is_editing_from(self, first: Picker, field: Field) -> Bool {
+  @gesture is some(gesture) and gesture.field() == field and gesture.start == first.current
 }
 
 // And this pointer's drag is the same one as in `other`, though it may have reached another color.

@@ -310,7 +310,11 @@ pub fn press_and_cancel(edit picker: Picker, channel: Channel, keys: [SliderKey]
   picker.leave(:number(channel))
   first = copy picker
   for at, key in keys {
-    invariant if at == 0 { identical(picker, first) } else { picker.is_keying_from(first, channel) }
+    invariant if at == 0 {
+      identical(picker, first)
+    } else {
+      picker.is_editing_from(first, :number(channel))
+    }
 
     picker.press(channel, key)
   }
@@ -334,7 +338,7 @@ pub fn type_slowly(edit picker: Picker, text: Str, color: Rgba) -> Bool {
   first = copy picker
   for size in 0..text.size {
     invariant picker.listens_to(:hex) and picker.has_opacity == first.has_opacity
-    invariant identical(picker, first) or picker.is_typing_from(first, :hex)
+    invariant identical(picker, first) or picker.is_editing_from(first, :hex)
 
     picker.type_text(:hex, text.first_bytes(size))
   }
@@ -347,36 +351,59 @@ pub fn type_slowly(edit picker: Picker, text: Str, color: Rgba) -> Bool {
   look(picker).remembers(look(first))
 }
 
-// However a field's text is edited, the color works from the one before the typing. Escape undoes
-// all of it.
-pub fn edit_and_cancel(edit picker: Picker, field: Field, texts: [Text]) -> Bool {
+// One part of an edit. The hexadecimal field has no keys.
+pub type Stroke = text(Text) | key(SliderKey)
+
+// Returns false if there was nothing for the picker to take.
+fn strike(edit picker: Picker, field: Field, stroke: Stroke) -> Bool {
+  match stroke {
+    :text(text) => {
+      is_new = text != picker.text(field)
+      picker.type_text(field, text)
+      is_new
+    }
+    :key(key) => {
+      :number(channel) = field else return false
+      picker.press(channel, key)
+      true
+    }
+  }
+}
+
+// However typing and keys are mixed in one field, the color works from the one before the edit.
+// Escape undoes all of it.
+pub fn edit_and_cancel(edit picker: Picker, field: Field, strokes: [Stroke]) -> Bool {
   proved require picker.listens_to(field)
 
   claim result
 
   picker.leave(field)
   first = copy picker
-  var has_typed = false
-  for text in texts {
-    invariant if has_typed { picker.is_typing_from(first, field) } else { identical(picker, first) }
+  var has_begun = false
+  for stroke in strokes {
+    invariant picker.has_opacity == first.has_opacity
+    invariant if has_begun {
+      picker.is_editing_from(first, field)
+    } else {
+      identical(picker, first)
+    }
 
-    if text != picker.text(field) { has_typed = true }
-    picker.type_text(field, text)
+    if strike(edit picker, field, stroke) { has_begun = true }
     if picker.text_status(field) != :valid and look(picker) != look(first) { return false }
 
     is_rgb = field is not :number(channel) or channel.is_rgb
     if is_rgb and not look(picker).remembers(look(first)) { return false }
   }
 
-  not has_typed or (picker.cancel() and look(picker) == look(first))
+  not has_begun or (picker.cancel() and look(picker) == look(first))
 }
 
-// Whatever was typed earlier in an edit, text gives the color that it would have given at once.
-// The number that a field began with is left out, since it would have been ignored at first.
+// Whatever came earlier in an edit, text gives the color that it would have given at once. A number
+// that the field already shows, at first or after a key, is left out, since it's ignored.
 pub fn edit_and_type(
   edit picker: Picker,
   field: Field,
-  earlier: [Text],
+  earlier: [Stroke],
   text: Str,
 ) -> ProofOnly<Bool> {
   proved require picker.listens_to(field)
@@ -389,13 +416,14 @@ pub fn edit_and_type(
 
   var direct = copy picker
   direct.type_text(field, text)
-  for typed in earlier {
+  for stroke in earlier {
     invariant picker.has_opacity == first.has_opacity
-    invariant identical(picker, first) or picker.is_typing_from(first, field)
+    invariant identical(picker, first) or picker.is_editing_from(first, field)
 
-    picker.type_text(field, typed)
+    _ = strike(edit picker, field, stroke)
   }
 
+  spec is_ignored = picker.keyed() is not none and text == picker.text(field)
   picker.type_text(field, text)
-  proof_only(picker.has_color_of(direct))
+  proof_only(is_ignored or picker.has_color_of(direct))
 }

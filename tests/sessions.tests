@@ -182,6 +182,8 @@ fn Model.begin(edit self, activity: Activity, picker: Picker) {
   is_same = match (@activity, activity) {
     (:keying(a), :keying(b)) => a == b
     (:typing(a, _), :typing(b, _)) => a == b
+    (:keying(channel), :typing(field, _)) | (:typing(field, _), :keying(channel)) =>
+      field == :number(channel)
     else => false
   }
 
@@ -278,6 +280,40 @@ test "text gives the same color whatever was typed earlier in its edit" (
     play(edit picker, :type_hex(swatch, alpha, size))
     expect look(picker) == look(direct)
     if picker.text_status(:hex) != :valid { expect look(picker) == look(before) }
+  }
+}
+
+// Numbers near the ends and the middle, so that keys and typing often come back to a gray.
+type Stroke = key(SliderKey) | number(Byte) | erase
+
+test "a channel's keys and typing work from the color before them all" (
+  first: Opening,
+  steps: List<Step>,
+  strokes: List<Stroke>,
+) {
+  var picker = after(first, steps)
+  picker.accept()
+  before = copy picker
+  channel = each(Channel.all.filter(channel => has_channel(before, channel)))
+  field = Field.number(channel)
+  for stroke in strokes {
+    match stroke {
+      :key(key) => picker.press(channel, key)
+      :number(number) => picker.type_text(field, "{number.value()}")
+      :erase => picker.type_text(field, "")
+    }
+
+    if stroke is :key(_) { expect picker.text(field) == tidy_text(picker, field) }
+    if picker.text_status(field) != :valid { expect look(picker) == look(before) }
+    if channel.is_rgb {
+      var direct = copy before
+      direct.choose(picker.color())
+      expect look(picker) == look(direct)
+    }
+
+    var canceled = copy picker
+    _ = canceled.cancel()
+    expect look(canceled) == look(before)
   }
 }
 
