@@ -27,6 +27,7 @@
     that I hold doesn't snap while the pointer is just where it pressed.
 12. A move without snapping gives the same color whatever was snapped earlier in that drag.
 13. The color that my text gives doesn't depend on what I typed earlier in that edit.
+14. Escape undoes my whole edit: all my typing in one field, together with that channel's keys.
 
 ## Other rules
 - Any text works from the color before the edit, for the remembered hue, saturation and fractions.
@@ -44,8 +45,8 @@
   a digit after it, and a slash needs no spaces. Tabs and line breaks count as spaces.
 - A picker without opacity paints nothing for an opacity slider, and a press goes to whatever is
   under it. An opacity key, or a swatch that it refuses, doesn't end the control in use.
-- During a drag, some typing or a run of keys, a gray has the hue from when that began, and not the
-  hue of whatever was passed on the way.
+- During a drag or an edit, a gray has the hue from when that began, and not the hue of whatever was
+  passed on the way.
 - A very dark or pale color can show different readings depending on what came before, since many
   hues and saturations round to it.
 - A key moves by 1, and a page key by 10. The hue stops at 0 and 360, and only the ring wraps.
@@ -62,7 +63,6 @@
 - A drag keeps the shape and place that its control had at the press.
 - A key, a swatch, `accept` or `revert` ends a drag. Text, a second finger or a field losing the
   focus doesn't. Another press by the same finger does, wherever it is, since its release was lost.
-- Typing ends when its own field is left, and a run of keys when its own channel is. Another
-  control's key, a press on a control, a swatch, `accept` or `revert` ends them too, but a press
-  that hits no control doesn't.
+- An edit ends when its own field is left. Another control's key, a press on a control, a swatch,
+  `accept` or `revert` ends it too, but a press that hits no control doesn't.
 - A pointer position that isn't finite is ignored.

@@ -55,11 +55,19 @@ no length, or at a place that isn't finite, panics, so leave a hidden one out of
 | `pointer_cancel()` | When the system cancels a pointer, with the finger's id for touch. It undoes that pointer's drag, and nothing else |
 | `press(channel, key)` | On a slider key: `:increase`, `:decrease`, `:page_up`, `:page_down`, `:home` or `:end`. The channel needs no slider, so this also gives keys to a ring or a shade area |
 | `type_text(field, text)` | When the user changes a field's text. It's ignored while another control is in use (see "Late text"). Hexadecimal has three or six digits, and the `#` is optional. That field also takes an opacity and CSS (see below) |
-| `leave(field)` | On Enter, or when a field, or whatever takes that channel's keys, loses the focus. Typing or a run of keys lasts until then, so call it before typing begins in another field |
+| `leave(field)` | On Enter, or when a field, or whatever takes that channel's keys, loses the focus. An edit lasts until then, so call it before typing begins in another field |
 | `choose(color)` | On a swatch |
-| `follow(color)` | When your app's own copy of the color changes. During a drag, typing or a run of keys, it refuses a different color and returns false, so use `choose` for one that has to win |
-| `cancel()` | On Escape. It undoes the drag, typing or run of keys that's under way |
+| `follow(color)` | When your app's own copy of the color changes. During a drag or an edit, it refuses a different color and returns false, so use `choose` for one that has to win |
+| `cancel()` | On Escape. It undoes the drag or the edit that's under way (see "Edits") |
 | `accept()`, `revert()` | To make the current color the previous one, or to go back to the previous one |
+
+## Edits
+An edit is all the typing in one field, together with that channel's keys, in any order. Escape
+undoes the whole of it.
+- Any text works from the color before the edit, for the remembered hue, saturation and fractions.
+  Text that's incomplete or invalid gives that color, even if a whole color was typed on the way.
+- A key steps from where its channel is now, and replaces the field's text. A gray that it reaches
+  has the hue from before the edit.
 
 ## Snapping
 Pass `snap: true` with a press or a move to land on round numbers, as when Shift is held. Each event
@@ -147,8 +155,8 @@ see-through color in a picker without opacity.
 
 ## Late text
 Some toolkits report your own update to a field a moment late, as if it were typed. So during a
-drag, a run of keys or typing, text for any other field is ignored, and isn't kept for later. A drag
-has no field, and ignores all text. A run of keys has its channel's field, where typing takes over.
+drag or an edit, text for any other field is ignored, and isn't kept for later. A drag has no field,
+and ignores all text. Keys have their channel's field, where typing goes on with the same edit.
 
 Older text can't be told from typing if it comes after the control is finished with, or to the field
 that's in use. It then counts as typing: it sets the color back, and until that field is left or
@@ -198,20 +206,19 @@ Colors and text:
   shades has it.
 - A field that's being typed in shows just what was typed. If that text is valid, it's the current
   color or reading. If it isn't, the picker has the color from before.
-- Text gives the same color, hue, saturation and fractions whatever was typed earlier in that edit.
-  The exception is the number that a field began with, which is ignored at first, and exact if it's
-  typed again.
+- Text gives the same color, hue, saturation and fractions whatever typing or keys came earlier in
+  that edit. The exception is a number that the field already shows, at first or after a key, which
+  is ignored then, and exact if it's typed again.
 - Half-typed text and a run of keys last through pointer moves, presses that hit no control,
   canceled pointers, `follow`, and leaving another field or sending it text.
 - Leaving a field, releasing the pointer, pressing on a marker, or sending the picker its own color
   or text never changes the color.
 - Only `accept` changes the previous color, and `revert` restores it with its hue, saturation and
   opacity. That `previous()` and `previous_rgba()` report it is only tested.
-- `cancel` undoes the whole of a drag, some typing or a run of keys. A run is on one channel, so a
-  key on another channel begins a new one.
+- `cancel` undoes the whole of a drag or an edit, however its typing and keys were mixed.
 
-In these rules, "before" means before the whole drag, run of keys or typing, so a gray that's typed
-a character at a time keeps the hue.
+In these rules, "before" means before the whole drag or edit, so a gray that's typed a character at
+a time keeps the hue.
 
 Opacity:
 - Its slider, keys and field change nothing else. No other slider, key, number, ring or shade area

@@ -34,8 +34,9 @@ pub type Corners = triangles.Corners
 pub type Stop = paint.Stop
 pub type RgbaStop = paint.RgbaStop
 
-// One use of one control. Each of its events works from `start` and not from the event before, so a
-// color that it only passes through leaves no trace.
+// One use of one control: a drag, or an edit, which is all the typing in one field together with
+// its channel's keys. Each of its events works from `start` and not from the event before, so a
+// color that it only passes through leaves no trace. `input` is the latest kind of event.
 type Gesture { start: Hsv, input: Input }
 type Input = dragging(Drag) | keys(Channel) | typing(Draft)
 
@@ -381,23 +382,14 @@ pub fn Picker.press(edit self, channel: Channel, key: SliderKey) {
     }
   }
 
-  claim only_moves(channel, (old self).start_of_keys(channel), @current)
+  claim only_moves(channel, (old self).start_of_edit(:number(channel)), @current)
 
   if not @has_channel(channel) { return }
 
-  start = @start_of_keys(channel)
+  start = @start_of_edit(:number(channel))
   level = channels.after_key(channels.level(@current, channel), channel, key)
   @current = channels.with_level(start, channel, level)
   @gesture = Gesture { start, input: :keys(channel) }
-}
-
-// A run of keys on one slider is a single gesture.
-fn Picker.start_of_keys(self, channel: Channel) -> Hsv {
-  if @gesture is some(gesture) and gesture.input is :keys(pressed) and pressed == channel {
-    return gesture.start
-  }
-
-  @current
 }
 
 // Text
@@ -408,7 +400,7 @@ fn Picker.start_of_keys(self, channel: Channel) -> Hsv {
 pub fn Picker.type_text(edit self, field: Field, text: Str) {
   spec is_heard = (old self).listens_to(field)
   spec is_new = is_heard and text != (old self).text(field)
-  spec before = (old self).start_of_typing(field)
+  spec before = (old self).start_of_edit(field)
 
   claim if is_heard {
     @text(field) == text and is_shown_by(field, text, @current, @has_opacity)
@@ -431,15 +423,14 @@ pub fn Picker.type_text(edit self, field: Field, text: Str) {
   if @gesture is some(gesture) and gesture.field() != field { return }
   if text == @text(field) { return }
 
-  start = @start_of_typing(field)
+  start = @start_of_edit(field)
   draft = Draft { field, text }
   @current = draft.color(start, @has_opacity)
   @gesture = Gesture { start, input: :typing(draft) }
 }
 
-// Ends the typing in a field, as Enter or a loss of focus should, so that it shows the color again.
-// For a channel's field, this also ends a run of its keys. It doesn't end a drag, since a field
-// loses the focus just after the press that begins one.
+// Ends a field's edit, as Enter or a loss of focus should, so that it shows the color again. It
+// doesn't end a drag, since a field loses the focus just after the press that begins one.
 pub fn Picker.leave(edit self, field: Field) {
   spec was_typing = (old self).draft(field) is not none
   spec was_keying = (old @gesture)?.input is some(:keys(channel)) and field == :number(channel)
@@ -465,8 +456,9 @@ fn Picker.draft(self, field: Field) -> read Draft? {
   if gesture.input is :typing(draft) and draft.field == field { draft } else { none }
 }
 
-fn Picker.start_of_typing(self, field: Field) -> Hsv {
-  if @draft(field) is not none and @gesture is some(gesture) { gesture.start } else { @current }
+// The color before this field's edit, whether that's under way or about to begin.
+fn Picker.start_of_edit(self, field: Field) -> Hsv {
+  if @gesture is some(gesture) and gesture.field() == field { gesture.start } else { @current }
 }
 
 // The color that the text stands for, or else the one from before the edit.
@@ -485,8 +477,7 @@ fn Draft.color(self, start: Hsv, has_opacity: Bool) -> Hsv {
 
 // Keeping and undoing
 
-// Undoes the drag, the typing or the run of keys that's under way, as Escape should. Returns false
-// if there's none.
+// Undoes the drag or the edit that's under way, as Escape should. Returns false if there's none.
 pub fn Picker.cancel(edit self) -> Bool {
   claim result == (old @gesture is not none)
   claim @current == if old @gesture is some(gesture) { gesture.start } else { old @current }
