@@ -81,3 +81,44 @@ test "a gray that keys and typing return to has the hue from before both" {
   picker.press(:red, :decrease)
   expect picker.text(:hex) == "#808080" and picker.reading(:hue) == 210
 }
+
+// Page Up on the saturation gives #528fcc, and Page Down on the value then gives #477db3.
+fn steered() -> Picker {
+  var picker = Picker.with_opacity(rgba(0x6699ccff))
+  picker.press(:saturation, :page_up)
+  picker.press(:value, :page_down)
+  picker
+}
+
+test "Escape undoes the keys of both the saturation and the value" {
+  var picker = steered()
+  picker.type_text(:number(:saturation), "50")
+  expect picker.text(:hex) == "#477db3"
+  picker.press(:saturation, :page_up)
+  expect picker.text(:hex) == "#3674b3"
+  expect picker.cancel() and picker.color() == sky
+  expect not picker.cancel()
+}
+
+test "leaving the saturation keeps its keys from a later Escape" {
+  var picker = Picker.with_opacity(rgba(0x6699ccff))
+  picker.press(:saturation, :page_up)
+  picker.leave(:number(:saturation))
+  picker.press(:value, :page_down)
+  expect picker.cancel() and picker.text(:hex) == "#528fcc"
+}
+
+test "the saturation's keys and the value's are one edit for Escape alone" {
+  var picker = steered()
+  picker.leave(:number(:saturation))
+  picker.type_text(:number(:value), "")
+  expect picker.text(:hex) == "#528fcc"
+  expect picker.cancel() and picker.color() == sky
+}
+
+test "a saturation key after typing in the value begins a new edit" {
+  var picker = steered()
+  picker.type_text(:number(:value), "80")
+  picker.press(:saturation, :page_up)
+  expect picker.cancel() and picker.text(:hex) == "#528fcc"
+}
