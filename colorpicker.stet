@@ -556,6 +556,9 @@ internal spec fn Picker.is_editing_from(self, first: Picker, field: Field) -> Bo
   @gesture is some(gesture) and gesture.field() == field and gesture.start == first.current
 }
 
+// And Escape would go back to the color of `first`.
+internal spec fn Picker.cancels_to(self, first: Picker) -> Bool { @gesture?.start == first.current }
+
 // And this pointer's drag is the same one as in `other`, though it may have reached another color.
 internal spec fn Picker.is_in_drag_of(self, other: Picker, pointer: Int) -> Bool {
   identical(@gesture, other.gesture)

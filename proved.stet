@@ -323,6 +323,30 @@ pub fn press_and_cancel(edit picker: Picker, channel: Channel, keys: [SliderKey]
   picker.cancel() and look(picker) == look(first)
 }
 
+// Escape undoes all of the keys that steer the shade area, however they switch between its two
+// channels.
+pub fn steer_and_cancel(edit picker: Picker, keys: [(Channel, SliderKey)]) -> ProofOnly<Bool> {
+  claim result
+
+  picker.leave(:number(:saturation))
+  picker.leave(:number(:value))
+  first = copy picker
+  if keys.is_empty() { return proof_only(true) }
+  for at, (channel, key) in keys {
+    invariant if at == 0 {
+      identical(picker, first)
+    } else {
+      picker.keyed() is some(:saturation | :value) and picker.cancels_to(first)
+    }
+
+    if channel is not :saturation | :value { return proof_only(true) }
+    picker.press(channel, key)
+  }
+
+  is_undone = picker.cancel()
+  proof_only(is_undone and picker.has_color_of(first))
+}
+
 // A color that's typed a character at a time is reported exactly. If it's a gray, it has the hue
 // from before the typing, whatever its first three, four or six digits stood for.
 pub fn type_slowly(edit picker: Picker, text: Str, color: Rgba) -> Bool {

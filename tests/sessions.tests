@@ -180,6 +180,7 @@ data Model { activity: Activity, start: Look }
 
 fn Model.begin(edit self, activity: Activity, picker: Picker) {
   is_same = match (@activity, activity) {
+    (:keying(:saturation | :value), :keying(:saturation | :value)) => true
     (:keying(a), :keying(b)) => a == b
     (:typing(a, _), :typing(b, _)) => a == b
     (:keying(channel), :typing(field, _)) | (:typing(field, _), :keying(channel)) =>
@@ -242,10 +243,7 @@ fn tidy_text(picker: Picker, field: Field) -> Text {
 
 const fields: List<Field> = [Field.hex] + Channel.all.map(channel => Field.number(channel))
 
-test "a drag, typing or a run of keys lasts just as long as it should" (
-  first: Opening,
-  steps: List<Step>,
-) {
+fn expect_gestures_of_model(first: Opening, steps: [Step]) {
   var picker = first.picker()
   var model = Model { activity: :idle, start: look(picker) }
   for step in steps {
@@ -264,6 +262,29 @@ test "a drag, typing or a run of keys lasts just as long as it should" (
     expect canceled.cancel() == (model.activity != :idle)
     expect look(canceled) == if model.activity == :idle { look(picker) } else { model.start }
   }
+}
+
+test "a drag, typing or a run of keys lasts just as long as it should" (
+  first: Opening,
+  steps: List<Step>,
+) {
+  expect_gestures_of_model(first, steps)
+}
+
+// Mostly the shade area's two channels, whose keys are seldom together in a session of any steps.
+type Axis = Channel where it is :saturation | :value
+type Steering = press(Axis, SliderKey) | type_number(Axis, u8) | leave(Axis) | other(Step)
+
+test "an edit in the shade area lasts just as long as it should" (
+  first: Opening,
+  steps: List<Steering>,
+) {
+  expect_gestures_of_model(first, steps.map(step => match step {
+    :press(axis, key) => Step.press(axis, key)
+    :type_number(axis, number) => Step.type_number(axis, number)
+    :leave(axis) => Step.leave(:number(axis))
+    :other(other) => other
+  }))
 }
 
 test "text gives the same color whatever was typed earlier in its edit" (
