@@ -65,4 +65,7 @@
   focus doesn't. Another press by the same finger does, wherever it is, since its release was lost.
 - An edit ends when its own field is left. Another control's key, a press on a control, a swatch,
   `accept` or `revert` ends it too, but a press that hits no control doesn't.
+- For Escape alone, a saturation key straight after a value key, or the other way around, goes on
+  with the same edit. Typing between the two, or leaving the first one's channel, keeps them apart,
+  and an ignored event doesn't. Text works from the color before its own channel took over.
 - A pointer position that isn't finite is ignored.

@@ -68,6 +68,9 @@ undoes the whole of it.
   Text that's incomplete or invalid gives that color, even if a whole color was typed on the way.
 - A key steps from where its channel is now, and replaces the field's text. A gray that it reaches
   has the hue from before the edit.
+- Arrow keys can steer a shade area. For Escape alone, a saturation key straight after a value key,
+  or the other way around, goes on with the same edit, unless you call `leave` for the first one's
+  channel. The field in use is still the latest key's, so leave both when the area loses the focus.
 
 ## Snapping
 Pass `snap: true` with a press or a move to land on round numbers, as when Shift is held. Each event
@@ -215,7 +218,8 @@ Colors and text:
   or text never changes the color.
 - Only `accept` changes the previous color, and `revert` restores it with its hue, saturation and
   opacity. That `previous()` and `previous_rgba()` report it is only tested.
-- `cancel` undoes the whole of a drag or an edit, however its typing and keys were mixed.
+- `cancel` undoes the whole of a drag or an edit, however its typing and keys were mixed. It
+  undoes all of a run of saturation and value keys too. Such a run with typing in it is only tested.
 
 In these rules, "before" means before the whole drag or edit, so a gray that's typed a character at
 a time keeps the hue.

@@ -37,7 +37,10 @@ pub type RgbaStop = paint.RgbaStop
 // One use of one control: a drag, or an edit, which is all the typing in one field together with
 // its channel's keys. Each of its events works from `start` and not from the event before, so a
 // color that it only passes through leaves no trace. `input` is the latest kind of event.
-type Gesture { start: Hsv, input: Input }
+//
+// Escape goes back to `undo`. That's `start` too, unless keys have gone from one of the shade
+// area's channels to the other, which moves `start` alone.
+type Gesture { start: Hsv, undo: Hsv, input: Input }
 type Input = dragging(Drag) | keys(Channel) | typing(Draft)
 
 // `grip` is where the pointer took hold of the marker, if it did.
@@ -211,7 +214,7 @@ pub fn Picker.pointer_down(
 
   hit = controls.hit(@usable(layout), @current, point) else return false
   drag = Drag { control: hit.control, pointer, grip: if hit.is_on_marker { point } else { none } }
-  @gesture = Gesture { start: @current, input: :dragging(drag) }
+  @gesture = Gesture { start: @current, undo: @current, input: :dragging(drag) }
   @current = drag.color_at(@current, point, snap)
   true
 }
@@ -387,9 +390,17 @@ pub fn Picker.press(edit self, channel: Channel, key: SliderKey) {
   if not @has_channel(channel) { return }
 
   start = @start_of_edit(:number(channel))
+  undo = @undo_for_key(channel)
   level = channels.after_key(channels.level(@current, channel), channel, key)
   @current = channels.with_level(start, channel, level)
-  @gesture = Gesture { start, input: :keys(channel) }
+  @gesture = Gesture { start, undo, input: :keys(channel) }
+}
+
+// What Escape should give after this channel's key.
+fn Picker.undo_for_key(self, channel: Channel) -> Hsv {
+  gesture = @gesture else return @current
+  is_steering = channel is :saturation | :value and gesture.input is :keys(:saturation | :value)
+  if is_steering or gesture.field() == :number(channel) { gesture.undo } else { @current }
 }
 
 // Text
@@ -424,9 +435,10 @@ pub fn Picker.type_text(edit self, field: Field, text: Str) {
   if text == @text(field) { return }
 
   start = @start_of_edit(field)
+  undo = @gesture?.undo else @current
   draft = Draft { field, text }
   @current = draft.color(start, @has_opacity)
-  @gesture = Gesture { start, input: :typing(draft) }
+  @gesture = Gesture { start, undo, input: :typing(draft) }
 }
 
 // Ends a field's edit, as Enter or a loss of focus should, so that it shows the color again. It
@@ -480,11 +492,11 @@ fn Draft.color(self, start: Hsv, has_opacity: Bool) -> Hsv {
 // Undoes the drag or the edit that's under way, as Escape should. Returns false if there's none.
 pub fn Picker.cancel(edit self) -> Bool {
   claim result == (old @gesture is not none)
-  claim @current == if old @gesture is some(gesture) { gesture.start } else { old @current }
+  claim @current == if old @gesture is some(gesture) { gesture.undo } else { old @current }
   claim @gesture is none
 
   gesture = @gesture.take() else return false
-  @current = gesture.start
+  @current = gesture.undo
   true
 }
 
@@ -507,7 +519,7 @@ pub fn Picker.revert(edit self) {
 // What a gesture may have made of the color that it began with.
 spec fn Gesture.allows(self, color: Hsv, has_opacity: Bool) -> Bool {
   match @input {
-    :dragging(drag) => stays_with(drag.control, @start, color)
+    :dragging(drag) => stays_with(drag.control, @start, color) and @undo == @start
     :keys(channel) => only_moves(channel, @start, color)
       and color == channels.with_level(@start, channel, channels.level(color, channel))
     :typing(draft) => is_shown_by(draft.field, draft.text, color, has_opacity)
@@ -518,7 +530,7 @@ spec fn Gesture.allows(self, color: Hsv, has_opacity: Bool) -> Bool {
 
 // It began opaque, and isn't on the opacity's slider, keys or field.
 spec fn Gesture.is_opaque(self) -> Bool {
-  @start.opacity == colors.full and match @input {
+  @start.opacity == colors.full and @undo.opacity == colors.full and match @input {
     :dragging(drag) => drag.control is not :slider(slider) or slider.channel != :opacity
     :keys(channel) => channel != :opacity
     :typing(draft) => draft.field != :number(:opacity)
@@ -557,7 +569,7 @@ internal spec fn Picker.is_editing_from(self, first: Picker, field: Field) -> Bo
 }
 
 // And Escape would go back to the color of `first`.
-internal spec fn Picker.cancels_to(self, first: Picker) -> Bool { @gesture?.start == first.current }
+internal spec fn Picker.cancels_to(self, first: Picker) -> Bool { @gesture?.undo == first.current }
 
 // And this pointer's drag is the same one as in `other`, though it may have reached another color.
 internal spec fn Picker.is_in_drag_of(self, other: Picker, pointer: Int) -> Bool {

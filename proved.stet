@@ -308,12 +308,16 @@ pub fn press_and_cancel(edit picker: Picker, channel: Channel, keys: [SliderKey]
 
   if keys.is_empty() { return true }
   picker.leave(:number(channel))
+
+  // Escape would undo the keys of the shade area's other channel too.
+  if channel == :saturation { picker.leave(:number(:value)) }
+  if channel == :value { picker.leave(:number(:saturation)) }
   first = copy picker
   for at, key in keys {
     invariant if at == 0 {
       identical(picker, first)
     } else {
-      picker.is_editing_from(first, :number(channel))
+      picker.is_editing_from(first, :number(channel)) and picker.cancels_to(first)
     }
 
     picker.press(channel, key)
@@ -407,7 +411,7 @@ pub fn edit_and_cancel(edit picker: Picker, field: Field, strokes: [Stroke]) -> 
   for stroke in strokes {
     invariant picker.has_opacity == first.has_opacity
     invariant if has_begun {
-      picker.is_editing_from(first, field)
+      picker.is_editing_from(first, field) and picker.cancels_to(first)
     } else {
       identical(picker, first)
     }
