@@ -455,3 +455,78 @@ pub fn edit_and_type(
   picker.type_text(field, text)
   proof_only(is_ignored or picker.has_color_of(direct))
 }
+
+// Everything by which the user gives a color.
+pub type Action =
+  | press(Touch, Int)
+  | move(Touch, Int)
+  | cancel_pointer(Int)
+  | key(Channel, SliderKey)
+  | text(Field, Text)
+  | choose(Rgb)
+  | choose_rgba(Rgba)
+  | cancel
+  | revert
+
+// Returns whether the color is now one that the user gave, by this action or by a drag under way.
+fn act(edit picker: Picker, layout: Layout, action: Action) -> Bool {
+  was_dragging = picker.dragged() is not none
+  match action {
+    :press(touch, pointer) => picker.pointer_down(layout, touch.point, pointer, touch.snap)
+    :move(touch, pointer) => {
+      picker.pointer_move(touch.point, pointer, touch.snap)
+      was_dragging
+    }
+    :cancel_pointer(pointer) => {
+      picker.pointer_cancel(pointer)
+      was_dragging
+    }
+    :key(channel, key) => {
+      picker.press(channel, key)
+      picker.has_opacity or channel != :opacity
+    }
+    :text(field, text) => {
+      shown = picker.text(field)
+      picker.type_text(field, text)
+      picker.text(field) != shown
+    }
+    :choose(color) => {
+      picker.choose(color)
+      true
+    }
+    :choose_rgba(color) => picker.choose_rgba(color)
+    :cancel => picker.cancel()
+    :revert => {
+      picker.revert()
+      true
+    }
+  }
+}
+
+// What can follow an action without being one.
+pub type Sequel = follow(Rgb) | follow_rgba(Rgba) | release(Int) | leave(Field) | accept
+
+// Once the app's copies have caught up with the color that the user gave, every reading and marker
+// is where they left it, whichever copies came first.
+pub fn act_and_be_echoed(
+  edit picker: Picker,
+  layout: Layout,
+  action: Action,
+  sequels: [Sequel],
+) -> ProofOnly<Bool> {
+  claim result
+
+  if not act(edit picker, layout, action) { return proof_only(true) }
+  left = copy picker
+  for sequel in sequels {
+    match sequel {
+      :follow(color) => _ = picker.follow(color)
+      :follow_rgba(color) => _ = picker.follow_rgba(color)
+      :release(pointer) => picker.pointer_up(pointer)
+      :leave(field) => picker.leave(field)
+      :accept => picker.accept()
+    }
+  }
+
+  proof_only(picker.rgba() != left.rgba() or picker.has_color_of(left))
+}

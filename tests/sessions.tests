@@ -201,8 +201,12 @@ fn Model.takes_text(self, field: Field) -> Bool {
   }
 }
 
+fn Model.is_typing(self, field: Field, text: Str, picker: Picker) -> Bool {
+  @takes_text(field) and text != picker.text(field)
+}
+
 fn Model.type_text(edit self, field: Field, text: Str, picker: Picker) {
-  if @takes_text(field) and text != picker.text(field) { @begin(:typing(field, text), picker) }
+  if @is_typing(field, text, picker) { @begin(:typing(field, text), picker) }
 }
 
 // Takes a step by the rules in NOTES.md. The picker hasn't taken it yet.
@@ -338,29 +342,78 @@ test "a channel's keys and typing work from the color before them all" (
   }
 }
 
-test "follow acts as a swatch, except during a drag, typing or a run of keys" (
+// Whether this step gives my color. The picker hasn't taken it yet.
+fn Model.gives_color(self, step: Step, picker: Picker) -> Bool {
+  match step {
+    :down(_, finger, _) if @activity is :dragging(other) and other != finger => false
+    :down(spot, _, _) => is_on_control(picker, spot.point(picker))
+    :move(_, finger, _) | :cancel_pointer(finger) => @activity == :dragging(finger)
+    :press(channel, _) | :type_number(channel, _) if not has_channel(picker, channel) => false
+    :type_hex(swatch, alpha, size) => @is_typing(:hex, swatch.text(alpha)[..size], picker)
+    :type_number(channel, number) => @is_typing(:number(channel), "{number}", picker)
+    :press(_, _) | :choose(_) | :revert => true
+    :choose_rgba(_, alpha) => takes_alpha(picker, alpha)
+    :cancel => @activity != :idle
+    :follow(_) | :follow_rgba(_, _) | :echo_color | :echo_text(_) => false
+    :up(_) | :leave(_) | :accept => false
+  }
+}
+
+// Sends a copy. `mine` is the picker as it was when it last got my color.
+fn Model.expect_follow(self, edit picker: Picker, mine: Picker?, color: Rgb, alpha: u8?) {
+  var swatch = copy picker
+  if alpha is some(byte) {
+    if @activity == :idle { _ = swatch.choose_rgba(color.with_alpha(byte)) }
+    expect picker.follow_rgba(color.with_alpha(byte)) == (swatch.rgba() == color.with_alpha(byte))
+  } else {
+    if @activity == :idle { swatch.choose(color) }
+    expect picker.follow(color) == (swatch.color() == color)
+  }
+
+  expect picker.rgba() == swatch.rgba() and picker.text(:hex) == swatch.text(:hex)
+  expect picker.dragged() == swatch.dragged()
+
+  shade = if mine is some(left) and left.color() == swatch.color() { left } else { swatch }
+  opacity = if mine is some(left) and left.rgba().alpha == swatch.rgba().alpha {
+    left
+  } else {
+    swatch
+  }
+
+  for control in layout.controls {
+    expected = if control == helpers.slider(:opacity) { opacity } else { shade }
+    expect picker.marker(control) == expected.marker(control)
+  }
+
+  for channel in Channel.all {
+    expected = if channel == :opacity { opacity } else { shade }
+    expect picker.reading(channel) == expected.reading(channel)
+    expect picker.text(:number(channel)) == expected.text(:number(channel))
+  }
+}
+
+test "follow waits for a drag or an edit, and then acts as a swatch that brings my color back" (
   first: Opening,
   steps: List<Step>,
   sent: Swatch,
   alpha: Byte?,
 ) {
-  var picker = first.picker()
+  var picker = first.picker(), mine: Picker? = none
   var model = Model { activity: :idle, start: look(picker) }
   for step in steps {
+    is_mine = model.gives_color(step, picker)
     model.play(step, picker)
     play(edit picker, step)
+    if is_mine { mine = picker }
 
-    var followed = copy picker, expected = copy picker
-    if alpha is some(byte) {
-      if model.activity == :idle { _ = expected.choose_rgba(sent.rgba(byte)) }
-      expect followed.follow_rgba(sent.rgba(byte)) == (expected.rgba() == sent.rgba(byte))
-    } else {
-      if model.activity == :idle { expected.choose(sent.color()) }
-      expect followed.follow(sent.color()) == (expected.color() == sent.color())
+    // Another copy comes first, and then one of the latest color, which may be mine, or of mine.
+    var followed = copy picker
+    for echo in [picker.rgba(), (mine else picker).rgba()] {
+      model.expect_follow(edit followed, mine, sent.color(), alpha?.value())
+      model.expect_follow(edit followed, mine, echo.rgb(), none)
+      model.expect_follow(edit followed, mine, sent.color(), echo.alpha)
+      model.expect_follow(edit followed, mine, echo.rgb(), echo.alpha)
     }
-
-    expect look(followed) == look(expected) and followed.dragged() == picker.dragged()
-    expect fields.all(field => followed.text(field) == expected.text(field))
   }
 }
 
