@@ -28,6 +28,7 @@
 12. A move without snapping gives the same color whatever was snapped earlier in that drag.
 13. The color that my text gives doesn't depend on what I typed earlier in that edit.
 14. Escape undoes my whole edit: all my typing in one field, together with that channel's keys.
+15. Once the app's echoes have caught up with my color, every reading and marker is where I left it.
 
 ## Other rules
 - Any text works from the color before the edit, for the remembered hue, saturation and fractions.
@@ -68,4 +69,7 @@
 - For Escape alone, a saturation key straight after a value key, or the other way around, goes on
   with the same edit. Typing between the two, or leaving the first one's channel, keeps them apart,
   and an ignored event doesn't. Text works from the color before its own channel took over.
+- A press on a marker, a key that's stopped by an end, or a swatch of the current color makes that
+  color mine. Escape with nothing to undo, or text that the field already shows, is ignored and
+  doesn't. Only a copy brings my color back, and a swatch or text with its bytes doesn't.
 - A pointer position that isn't finite is ignored.

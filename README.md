@@ -57,7 +57,7 @@ no length, or at a place that isn't finite, panics, so leave a hidden one out of
 | `type_text(field, text)` | When the user changes a field's text. It's ignored while another control is in use (see "Late text"). Hexadecimal has three or six digits, and the `#` is optional. That field also takes an opacity and CSS (see below) |
 | `leave(field)` | On Enter, or when a field, or whatever takes that channel's keys, loses the focus. An edit lasts until then, so call it before typing begins in another field |
 | `choose(color)` | On a swatch |
-| `follow(color)` | When your app's own copy of the color changes. During a drag or an edit, it refuses a different color and returns false, so use `choose` for one that has to win |
+| `follow(color)` | When your app's own copy of the color changes. During a drag or an edit, it refuses a different color and returns false, so use `choose` for one that has to win. See "Late echoes" |
 | `cancel()` | On Escape. It undoes the drag or the edit that's under way (see "Edits") |
 | `accept()`, `revert()` | To make the current color the previous one, or to go back to the previous one |
 
@@ -170,9 +170,20 @@ clear of that:
   it shows something else, remember each text that you write, and drop the report of it.
 - When a field gains the focus, call `leave` for each of the others, in case one took late text.
 
+## Late echoes
+`follow` can't tell a late echo from your app's own change. It refuses both while a control is in
+use and takes both afterward, so an echo that comes that late shows until the next one does.
+
+The picker remembers the user's color, which is the one that their last drag, key, typing, swatch,
+Escape, canceled pointer or `revert` gave. Until the first of those there's none. Copies, `accept`,
+`leave` and ignored events don't replace it. Either an echo or your app's own change brings it back,
+whichever copies came between:
+- A copy with its red, green and blue brings back its hue, saturation and value exactly.
+- A copy with its opacity byte brings back the opacity's fraction.
+
+In all else, a copy that's taken works as a swatch does.
+
 ## Other limits
-- `follow` can't tell a late echo from your app's own change. It refuses both while a control is in
-  use and takes both afterward, so an echo that comes that late shows until the next one does.
 - A typed number is exact, so retyping the 89 of a value of 89.4 can move a byte. But text that a
   field already shows changes nothing, so typing 0 over the value of #010101, which shows 0, doesn't
   give black.
@@ -206,7 +217,9 @@ Colors and text:
   square's bottom edge keeps only the hue, since it still sets the saturation.
 - Any color from a swatch, `follow`, hexadecimal text or a red, green or blue control keeps the hue
   from before, if some shade of that hue rounds to it. It keeps the saturation too, if one of those
-  shades has it.
+  shades has it. The exception is a copy of the user's color, which has that color's.
+- Once the app's copies have caught up with the user's color, its hue, saturation, value and opacity
+  are exactly as the user left them, whichever copies came between.
 - A field that's being typed in shows just what was typed. If that text is valid, it's the current
   color or reading. If it isn't, the picker has the color from before.
 - Text gives the same color, hue, saturation and fractions whatever typing or keys came earlier in

@@ -132,3 +132,9 @@ pub spec fn remembers(before: Hsv, after: Hsv) -> Bool {
 pub spec fn remembers_opacity(before: Hsv, after: Hsv) -> Bool {
   after.rgba().alpha != before.rgba().alpha or after.opacity == before.opacity
 }
+
+// Wherever a color has the bytes of `mine`, it's exactly `mine`. The opacity counts separately.
+pub spec fn brings_back(mine: Hsv, color: Hsv) -> Bool {
+  (color.rgb() != mine.rgb() or color == Hsv { ..mine, opacity: color.opacity })
+    and remembers_opacity(mine, color)
+}

@@ -8,7 +8,7 @@ pub module
 
 must not panic
 
-import ./channels { only_moves, remembers, remembers_opacity }
+import ./channels { brings_back, only_moves, remembers, remembers_opacity }
 import ./color as colors { Hsv }
 import ./controls { is_snapped, stays_with }
 import ./fields { is_shown_by }
@@ -49,15 +49,32 @@ type Drag { control: Control, pointer: Int, grip: Point? }
 // What's in the field that's being typed in.
 type Draft { field: Field, text: Text }
 
-pub type Picker { current: Hsv, accepted: Hsv, gesture: Gesture?, pub readonly has_opacity: Bool }
+// `mine` is the last color that the user gave. The app's copies don't replace it, so one that
+// catches up with it can bring back what its bytes leave out.
+pub type Picker {
+  current: Hsv,
+  accepted: Hsv,
+  mine: Hsv? = none,
+  gesture: Gesture?,
+  pub readonly has_opacity: Bool,
+}
   claim if @gesture is some(gesture) { gesture.allows(@current, @has_opacity) }
   claim every pub method except [accept] { @accepted == old @accepted }
   claim every pub method { @has_opacity == old @has_opacity }
+
+  // Any color that doesn't come from a copy is the user's. Whenever the picker has that color's
+  // bytes, it has the rest of it too.
+  claim every pub method except [follow, follow_rgba] {
+    @mine == @current or (@mine == old @mine and @current == old @current)
+  }
+  claim if @gesture is not none { @mine == @current }
+  claim if @mine is some(mine) { brings_back(mine, @current) }
 
   // A picker without opacity is opaque, and so is any color that it could go back to.
   claim if not @has_opacity {
     @current.opacity == colors.full and @accepted.opacity == colors.full
   }
+  claim if not @has_opacity and @mine is some(mine) { mine.opacity == colors.full }
   claim if not @has_opacity and @gesture is some(gesture) { gesture.is_opaque() }
 
 // Opens a picker without opacity on a color, which is also its previous color.
@@ -216,6 +233,7 @@ pub fn Picker.pointer_down(
   drag = Drag { control: hit.control, pointer, grip: if hit.is_on_marker { point } else { none } }
   @gesture = Gesture { start: @current, undo: @current, input: :dragging(drag) }
   @current = drag.color_at(@current, point, snap)
+  @mine = @current
   true
 }
 
@@ -237,7 +255,7 @@ pub fn Picker.pointer_move(edit self, point: Point, pointer: Int = 0, snap: Bool
   claim if @drag() is some(drag) and drag.pointer == pointer and point.is_finite() {
     @gesture is some(gesture) and @current == drag.color_at(gesture.start, point, snap)
   } else {
-    @current == old @current
+    identical(self, old self)
   }
 
   claim if snap and @drag() is some(drag) and drag.pointer == pointer and point.is_finite() {
@@ -247,6 +265,7 @@ pub fn Picker.pointer_move(edit self, point: Point, pointer: Int = 0, snap: Bool
   gesture = @gesture else return
   if gesture.input is :dragging(drag) and drag.pointer == pointer and point.is_finite() {
     @current = drag.color_at(gesture.start, point, snap)
+    @mine = @current
   }
 }
 
@@ -300,6 +319,7 @@ pub fn Picker.choose(edit self, color: Rgb) {
 
   @gesture = none
   @current = color.remembering(@current)
+  @mine = @current
 }
 
 // Takes a swatch that has an opacity. A picker without opacity refuses one that isn't opaque, and
@@ -313,13 +333,16 @@ pub fn Picker.choose_rgba(edit self, color: Rgba) -> Bool {
 
   @gesture = none
   @current = color.remembering(@current)
+  @mine = @current
   true
 }
 
 // Follows a color that the app keeps elsewhere, and returns whether the picker now has it. Unlike
-// `choose`, it never interrupts a drag, typing or a run of keys, since it may be their late echo.
+// `choose`, it never interrupts a drag or an edit, since it may be their late echo. A copy of the
+// last color that the user gave brings back its hue, saturation and value.
 pub fn Picker.follow(edit self, color: Rgb) -> Bool {
-  claim result == (@color() == color) and remembers(old @current, @current)
+  claim result == (@color() == color) and @mine == old @mine
+  claim @mine?.rgb() == color or remembers(old @current, @current)
   claim @current.opacity == old @current.opacity
   claim if old @gesture is not none or color == (old self).color() {
     identical(self, old self)
@@ -327,18 +350,17 @@ pub fn Picker.follow(edit self, color: Rgb) -> Bool {
     result and @gesture is none
   }
 
-  if color == @color() { return true }
-  if @gesture is not none { return false }
-  @choose(color)
-  true
+  @follow_rgba(color.with_alpha(@rgba().alpha))
 }
 
 // The same, for a copy that has an opacity. One that differs only in that is a different color.
+// One with the user's opacity byte brings back its fraction.
 pub fn Picker.follow_rgba(edit self, color: Rgba) -> Bool {
   spec is_refused = old @gesture is not none or (not old @has_opacity and color.alpha != 255)
 
-  claim result == (@rgba() == color)
-  claim remembers(old @current, @current) and remembers_opacity(old @current, @current)
+  claim result == (@rgba() == color) and @mine == old @mine
+  claim @mine?.rgb() == color.rgb() or remembers(old @current, @current)
+  claim remembers_opacity(old @current, @current)
   claim if is_refused or color == (old self).rgba() {
     identical(self, old self)
   } else {
@@ -347,7 +369,19 @@ pub fn Picker.follow_rgba(edit self, color: Rgba) -> Bool {
 
   if color == @rgba() { return true }
   if @gesture is not none { return false }
-  @choose_rgba(color)
+  if not @has_opacity and color.alpha != 255 { return false }
+
+  @current = color.remembering(@memory_for(color))
+  true
+}
+
+// A copy works from the user's color where it has the same bytes, and from the current one
+// elsewhere.
+fn Picker.memory_for(self, color: Rgba) -> Hsv {
+  mine = @mine else return @current
+  shade = if mine.rgb() == color.rgb() { mine } else { @current }
+  opacity = if mine.rgba().alpha == color.alpha { mine.opacity } else { @current.opacity }
+  Hsv { ..shade, opacity }
 }
 
 // Keys
@@ -393,6 +427,7 @@ pub fn Picker.press(edit self, channel: Channel, key: SliderKey) {
   undo = @undo_for_key(channel)
   level = channels.after_key(channels.level(@current, channel), channel, key)
   @current = channels.with_level(start, channel, level)
+  @mine = @current
   @gesture = Gesture { start, undo, input: :keys(channel) }
 }
 
@@ -438,6 +473,7 @@ pub fn Picker.type_text(edit self, field: Field, text: Str) {
   undo = @gesture?.undo else @current
   draft = Draft { field, text }
   @current = draft.color(start, @has_opacity)
+  @mine = @current
   @gesture = Gesture { start, undo, input: :typing(draft) }
 }
 
@@ -492,11 +528,13 @@ fn Draft.color(self, start: Hsv, has_opacity: Bool) -> Hsv {
 // Undoes the drag or the edit that's under way, as Escape should. Returns false if there's none.
 pub fn Picker.cancel(edit self) -> Bool {
   claim result == (old @gesture is not none)
+  claim result or identical(self, old self)
   claim @current == if old @gesture is some(gesture) { gesture.undo } else { old @current }
   claim @gesture is none
 
   gesture = @gesture.take() else return false
   @current = gesture.undo
+  @mine = @current
   true
 }
 
@@ -514,6 +552,7 @@ pub fn Picker.revert(edit self) {
 
   @gesture = none
   @current = @accepted
+  @mine = @current
 }
 
 // What a gesture may have made of the color that it began with.
@@ -576,8 +615,11 @@ internal spec fn Picker.is_in_drag_of(self, other: Picker, pointer: Int) -> Bool
   identical(@gesture, other.gesture)
     and @accepted == other.accepted
     and @has_opacity == other.has_opacity
-    and (@drag()?.pointer == pointer or @current == other.current)
+    and (@drag()?.pointer == pointer or (@current == other.current and @mine == other.mine))
 }
 
 // And it has exactly the color of `other`, with the hue, saturation and fractions that it hides.
 internal spec fn Picker.has_color_of(self, other: Picker) -> Bool { @current == other.current }
+
+// And the last color that the user gave is that of `other`.
+internal spec fn Picker.was_given(self, other: Picker) -> Bool { @mine == other.current }

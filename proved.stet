@@ -519,6 +519,8 @@ pub fn act_and_be_echoed(
   if not act(edit picker, layout, action) { return proof_only(true) }
   left = copy picker
   for sequel in sequels {
+    invariant picker.was_given(left)
+
     match sequel {
       :follow(color) => _ = picker.follow(color)
       :follow_rgba(color) => _ = picker.follow_rgba(color)

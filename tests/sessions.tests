@@ -247,6 +247,16 @@ fn tidy_text(picker: Picker, field: Field) -> Text {
 
 const fields: List<Field> = [Field.hex] + Channel.all.map(channel => Field.number(channel))
 
+fn Model.expect_texts(self, picker: Picker) {
+  for field in fields {
+    if @activity is :typing(typed, text) and typed == field {
+      expect picker.text(field) == text
+    } else {
+      expect picker.text(field) == tidy_text(picker, field)
+    }
+  }
+}
+
 fn expect_gestures_of_model(first: Opening, steps: [Step]) {
   var picker = first.picker()
   var model = Model { activity: :idle, start: look(picker) }
@@ -254,13 +264,7 @@ fn expect_gestures_of_model(first: Opening, steps: [Step]) {
     model.play(step, picker)
     play(edit picker, step)
     expect (picker.dragged() is not none) == (model.activity is :dragging(_))
-    for field in fields {
-      if model.activity is :typing(typed, text) and typed == field {
-        expect picker.text(field) == text
-      } else {
-        expect picker.text(field) == tidy_text(picker, field)
-      }
-    }
+    model.expect_texts(picker)
 
     var canceled = copy picker
     expect canceled.cancel() == (model.activity != :idle)
@@ -370,8 +374,8 @@ fn Model.expect_follow(self, edit picker: Picker, mine: Picker?, color: Rgb, alp
     expect picker.follow(color) == (swatch.color() == color)
   }
 
-  expect picker.rgba() == swatch.rgba() and picker.text(:hex) == swatch.text(:hex)
-  expect picker.dragged() == swatch.dragged()
+  expect picker.rgba() == swatch.rgba() and picker.dragged() == swatch.dragged()
+  @expect_texts(picker)
 
   shade = if mine is some(left) and left.color() == swatch.color() { left } else { swatch }
   opacity = if mine is some(left) and left.rgba().alpha == swatch.rgba().alpha {
@@ -388,7 +392,6 @@ fn Model.expect_follow(self, edit picker: Picker, mine: Picker?, color: Rgb, alp
   for channel in Channel.all {
     expected = if channel == :opacity { opacity } else { shade }
     expect picker.reading(channel) == expected.reading(channel)
-    expect picker.text(:number(channel)) == expected.text(:number(channel))
   }
 }
 
