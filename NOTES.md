@@ -1,14 +1,14 @@
 # Notes
 
 ## Open questions about the spec
-- Should the ring's exact center snap? It has no direction, so it keeps the hue that the drag began
-  with, and a channel that isn't set isn't snapped. But a ring that snaps must give exactly a step
-  (rule 11). For now that rule wins, and the center gives the step nearest to that hue.
+- Should retyping the number that a field began with keep its fraction? On #6699ccfe, pasting `100`
+  over the opacity's 100 does nothing, but `10` and then `100` makes it opaque, since a typed number
+  is exact. For now, rule 13 counts the first as ignored, and not as text that gives a color.
 
 ## Rules that must always hold
 1. Going through black or gray never loses my hue, and going through black never loses my
    saturation. Nor does rounding: a swatch, an echo or hexadecimal text from my own shade area keeps
-   my hue.
+   my hue. But the square's bottom edge sets the saturation.
 2. A color that the picker takes from a swatch is reported with exactly those bytes, opacity
    included. Once I've finished with one control, so is a color or number that I type in any field.
 3. Moving from one control to another never changes my color or its opacity.
@@ -16,7 +16,8 @@
    snaps, it does so from there.
 5. The control that I'm using sets only its own channels. No other control's rounding comes back to
    move it.
-6. My half-typed text is never rewritten while I type, and is never taken for a color.
+6. My half-typed text is never rewritten while I type, and is never taken for a color. Three digits,
+   or four in a picker with opacity, are a color and not half-typed text.
 7. I can always get the previous color back, exactly as it was, opacity included. It's the one that
    the picker opened with or last accepted.
 8. No text from another field ever moves, ends or rewrites the control that I'm using.
@@ -32,9 +33,9 @@
 
 ## Other rules
 - Any text works from the color before the edit, for the remembered hue, saturation and fractions.
-  Text that's incomplete or invalid gives that color. Three digits are a color for as long as they
-  stand, and so are four in a picker with opacity.
+  Text that's incomplete or invalid gives that color.
 - Late text that counts as typing shuts out the other fields, as any typing does.
+- A number that the field already shows does nothing, even if its channel has a hidden fraction.
 - A number that's out of range is invalid, and isn't clamped. Signs and fractions are invalid too.
 - A field that isn't being typed in shows a whole number, or the color as lowercase `#rrggbb`.
   That's `#rrggbbaa` if the opacity's byte isn't 255.
@@ -49,10 +50,10 @@
 - During a drag or an edit, a gray has the hue from when that began, and not the hue of whatever was
   passed on the way.
 - A very dark or pale color can show different readings depending on what came before, since many
-  hues and saturations round to it.
+  hues and saturations round to it. So a typed gray keeps a saturation that still rounds to it.
 - A key moves by 1, and a page key by 10. The hue stops at 0 and 360, and only the ring wraps.
-- The square's bottom edge is all black, but still sets the saturation. The triangle's black corner
-  and the ring's exact center keep what the drag began with, though the center snaps it if asked.
+- The triangle's black corner and the ring's exact center keep what the drag began with. With
+  snapping, that center gives the step nearest to the hue that the drag began with.
 - All of the triangle that snaps to a value of 0 is its black corner, so the saturation there isn't
   snapped, and keeps its fraction (rule 1).
 - Snapping goes by where the pointer is, and not by the reading, so 44.999 snaps to 40. A point
