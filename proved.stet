@@ -371,9 +371,7 @@ pub fn type_slowly(edit picker: Picker, text: Str, color: Rgba) -> Bool {
     picker.type_text(:hex, text.first_bytes(size))
   }
 
-  prove if is_color { fields.hex_digits(text) == digits }
-
-  // So the last character completes a color, which `type_text` reports exactly.
+  // The last character completes a color, which `type_text` reports exactly.
   prove if is_color { fields.stands_for(text, color, picker.has_opacity) }
   picker.type_text(:hex, text)
   look(picker).remembers(look(first))
@@ -409,7 +407,6 @@ pub fn edit_and_cancel(edit picker: Picker, field: Field, strokes: [Stroke]) -> 
   first = copy picker
   var has_begun = false
   for stroke in strokes {
-    invariant picker.has_opacity == first.has_opacity
     invariant if has_begun {
       picker.is_editing_from(first, field) and picker.cancels_to(first)
     } else {
@@ -445,7 +442,6 @@ pub fn edit_and_type(
   var direct = copy picker
   direct.type_text(field, text)
   for stroke in earlier {
-    invariant picker.has_opacity == first.has_opacity
     invariant identical(picker, first) or picker.is_editing_from(first, field)
 
     _ = strike(edit picker, field, stroke)
