@@ -30,6 +30,8 @@
 13. The color that my text gives doesn't depend on what I typed earlier in that edit.
 14. Escape undoes my whole edit: all my typing in one field, together with that channel's keys.
 15. Once the app's echoes have caught up with my color, every reading and marker is where I left it.
+    My color is the one that my last drag, key, typing, swatch, Escape, canceled pointer or return
+    to the previous color gave.
 
 ## Other rules
 - Any text works from the color before the edit, for the remembered hue, saturation and fractions.

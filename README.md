@@ -217,7 +217,7 @@ Colors and text:
   square's bottom edge keeps only the hue, since it still sets the saturation.
 - Any color from a swatch, `follow`, hexadecimal text or a red, green or blue control keeps the hue
   from before, if some shade of that hue rounds to it. It keeps the saturation too, if one of those
-  shades has it. The exception is a copy of the user's color, which has that color's.
+  shades has it. But a copy of the user's color has that color's hue and saturation.
 - Once the app's copies have caught up with the user's color, its hue, saturation, value and opacity
   are exactly as the user left them, whichever copies came between.
 - A field that's being typed in shows just what was typed. If that text is valid, it's the current
@@ -235,7 +235,8 @@ Colors and text:
   undoes all of a run of saturation and value keys too. Such a run with typing in it is only tested.
 
 In these rules, "before" means before the whole drag or edit, so a gray that's typed a character at
-a time keeps the hue.
+a time keeps the hue. Where keys switch between the saturation and the value, it means before the
+latest switch.
 
 Opacity:
 - Its slider, keys and field change nothing else. No other slider, key, number, ring or shade area
