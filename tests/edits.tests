@@ -1,9 +1,9 @@
 // An edit works from the color before it, whichever colors it passes through.
 import colorpicker { Picker }
-import ./helpers { hsv_readings, rgb, rgba, sky }
+import ./helpers { hsv_readings, open, rgb, rgba, sky }
 
 test "erasing the hexadecimal field keeps the opacity" {
-  var picker = Picker.with_opacity(rgba(0x6699cc80))
+  var picker = open(0x6699cc80)
   for size in reverse 0..9 {
     text = "#6699cc80"[..size]
     picker.type_text(:hex, text)
@@ -28,7 +28,7 @@ test "incomplete text gives the color from before the edit in a picker without o
 }
 
 test "editing eight digits keeps the hue, though six of them are a blue" {
-  var picker = Picker.with_opacity(rgba(0xff000080))
+  var picker = open(0xff000080)
   steps: List<(Text, u32)> = [
     ("#f000080", 0xff000080),
     ("#000080", 0x000080ff),
@@ -48,7 +48,7 @@ test "editing eight digits keeps the hue, though six of them are a blue" {
 }
 
 test "Escape undoes typing and the keys after it" {
-  var picker = Picker.with_opacity(rgba(0x6699ccff))
+  var picker = open(0x6699ccff)
   picker.type_text(:number(:red), "10")
   picker.press(:red, :increase)
   expect picker.text(:hex) == "#0b99cc"
@@ -56,7 +56,7 @@ test "Escape undoes typing and the keys after it" {
 }
 
 test "an emptied field gives the color from before its keys, until it's left" {
-  var picker = Picker.with_opacity(rgba(0x6699ccff))
+  var picker = open(0x6699ccff)
   picker.press(:red, :increase)
   picker.type_text(:number(:red), "10")
   picker.type_text(:number(:red), "")
@@ -70,7 +70,7 @@ test "an emptied field gives the color from before its keys, until it's left" {
 }
 
 test "a gray that keys and typing return to has the hue from before both" {
-  var picker = Picker.with_opacity(rgba(0x6699ccff))
+  var picker = open(0x6699ccff)
   picker.choose(rgb(128, 128, 128))
   picker.press(:red, :increase)
   picker.type_text(:number(:red), "128")
@@ -84,7 +84,7 @@ test "a gray that keys and typing return to has the hue from before both" {
 
 // Page Up on the saturation gives #528fcc, and Page Down on the value then gives #477db3.
 fn steered() -> Picker {
-  var picker = Picker.with_opacity(rgba(0x6699ccff))
+  var picker = open(0x6699ccff)
   picker.press(:saturation, :page_up)
   picker.press(:value, :page_down)
   picker
@@ -101,7 +101,7 @@ test "Escape undoes the keys of both the saturation and the value" {
 }
 
 test "leaving the saturation keeps its keys from a later Escape" {
-  var picker = Picker.with_opacity(rgba(0x6699ccff))
+  var picker = open(0x6699ccff)
   picker.press(:saturation, :page_up)
   picker.leave(:number(:saturation))
   picker.press(:value, :page_down)
@@ -121,4 +121,13 @@ test "a saturation key after typing in the value begins a new edit" {
   picker.type_text(:number(:value), "80")
   picker.press(:saturation, :page_up)
   expect picker.cancel() and picker.text(:hex) == "#528fcc"
+}
+
+test "a hue key after a saturation key begins a new edit" {
+  var picker = open(0x6699ccff)
+  picker.press(:saturation, :page_up)
+  picker.press(:hue, :page_up)
+  expect picker.rgba() == rgba(0x527accff)
+  expect picker.cancel() and picker.rgba() == rgba(0x528fccff)
+  expect not picker.cancel()
 }

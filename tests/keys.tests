@@ -77,16 +77,3 @@ test "a step up and a step down give a typed color back" {
   picker.press(channel, back)
   expect picker.text(:hex) == "#e47d22"
 }
-
-test "a run of keys isn't set back by echoes that are a key behind" {
-  var picker = Picker(sky)
-  picker.type_text(:number(:value), "2")
-  for _ in 0..10 {
-    stale = picker.color()
-    picker.press(:hue, :page_up)
-    _ = picker.follow(stale)
-  }
-
-  expect hsv_readings(picker) == (310, 50, 2)
-  expect picker.cancel() and hsv_readings(picker) == (210, 50, 2)
-}

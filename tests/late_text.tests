@@ -1,9 +1,6 @@
 // Some toolkits report the app's own update to a field a moment late, as if it were typed.
-import colorpicker { Control, Layout, Picker, Square, hex }
-import ./helpers { at, is_near, rgb, sky }
-
-const square: Control = :square(Square { top_left: at(0, 0), width: 200, height: 200 })
-const layout = Layout { controls: [square], marker_radius: 6 }
+import colorpicker { Picker, hex }
+import ./helpers { at, is_near, layout, rgb, sky, square }
 
 test "a field's late text doesn't end a drag" {
   var picker = Picker(sky)

@@ -1,17 +1,15 @@
 // The opacity's slider, keys and field, and a picker that has none.
 import colorpicker { Control, Layout, Picker, Slider, SliderKey }
-import ./helpers {
-  at, click, hsv_readings, is_near, opacity_layout, opacity_slider, rgba, shades, sky,
-}
+import ./helpers { at, click, hsv_readings, is_near, layout, open, rgba, sky, slider, square }
 
 test "a drag on the opacity goes through clear and back, and changes nothing else" {
-  var picker = Picker.with_opacity(rgba(0x6699ccff))
-  expect picker.pointer_down(opacity_layout, at(150, 220))
+  var picker = open(0x6699ccff)
+  expect picker.pointer_down(layout, at(150, 220))
   expect picker.rgba() == rgba(0x6699cc80) and picker.text(:number(:opacity)) == "50"
   expect picker.text(:hex) == "#6699cc80"
 
   picker.pointer_move(at(-40, 100))
-  expect picker.rgba() == rgba(0x6699cc00) and picker.marker(opacity_slider) == at(0, 220)
+  expect picker.rgba() == rgba(0x6699cc00) and picker.marker(slider(:opacity)) == at(0, 220)
   expect hsv_readings(picker) == (210, 50, 80)
 
   picker.pointer_move(at(400, 220))
@@ -20,7 +18,7 @@ test "a drag on the opacity goes through clear and back, and changes nothing els
 }
 
 test "the square keeps the opacity, even through black" {
-  var picker = Picker.with_opacity(rgba(0x6699cc80))
+  var picker = open(0x6699cc80)
   click(edit picker, at(100, 200))
   expect picker.rgba() == rgba(0x00000080)
   click(edit picker, at(100, 40))
@@ -28,7 +26,7 @@ test "the square keeps the opacity, even through black" {
 }
 
 test "the opacity's keys keep its fraction, and its field is exact" {
-  var picker = Picker.with_opacity(rgba(0x6699cc7f))
+  var picker = open(0x6699cc7f)
   expect picker.reading(:opacity) == 50
   picker.press(:opacity, :increase)
   expect picker.rgba() == rgba(0x6699cc82) and picker.reading(:opacity) == 51
@@ -45,24 +43,25 @@ test "the opacity's keys keep its fraction, and its field is exact" {
 }
 
 test "Escape, a canceled pointer and the previous color restore the opacity's fraction" {
-  var picker = Picker.with_opacity(rgba(0x6699ccff))
+  var picker = open(0x6699ccff)
   click(edit picker, at(151, 220))
   picker.accept()
   expect picker.previous_rgba() == rgba(0x6699cc80)
 
-  expect picker.pointer_down(opacity_layout, at(20, 220))
+  expect picker.pointer_down(layout, at(20, 220))
   match each(0..3) {
     0 => expect picker.cancel()
     1 => picker.pointer_cancel()
     else => picker.revert()
   }
 
-  expect picker.rgba() == rgba(0x6699cc80) and is_near(picker.marker(opacity_slider), at(151, 220))
+  expect picker.rgba() == rgba(0x6699cc80)
+    and is_near(picker.marker(slider(:opacity)), at(151, 220))
 }
 
 test "a picker without opacity ignores its slider, keys and field" {
   var picker = Picker(sky)
-  expect not picker.pointer_down(opacity_layout, each(at(150, 220), at(300, 220)))
+  expect not picker.pointer_down(layout, each(at(150, 220), at(300, 220)))
   picker.press(:opacity, :home)
   picker.type_text(:number(:opacity), "30")
   expect picker.rgba() == rgba(0x6699ccff) and picker.text(:number(:opacity)) == "100"
@@ -72,7 +71,7 @@ test "a picker without opacity ignores its slider, keys and field" {
 test "an ignored opacity key doesn't end a drag, typing or a run of keys" {
   var picker = Picker(sky)
   match each(0..3) {
-    0 => expect picker.pointer_down(opacity_layout, at(20, 20))
+    0 => expect picker.pointer_down(layout, at(20, 20))
     1 => picker.type_text(:hex, "#123")
     else => picker.press(:red, :home)
   }
@@ -87,6 +86,6 @@ test "an ignored opacity slider and its marker don't hide the control under them
     :slider(Slider { channel: :opacity, from: at(0, 100), to: at(150, 100), thickness: 10 })
   var picker = Picker(sky)
   point = each(at(50, 100), at(150, 100))
-  expect picker.pointer_down(Layout { controls: [over, shades], marker_radius: 6 }, point)
-  expect picker.dragged() == shades and is_near(picker.marker(shades), point)
+  expect picker.pointer_down(Layout { controls: [over, square], marker_radius: 6 }, point)
+  expect picker.dragged() == square and is_near(picker.marker(square), point)
 }

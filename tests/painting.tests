@@ -1,6 +1,6 @@
 import colorpicker { Channel, Picker, Rgb, Rgba, RgbaStop, Stop, hex }
 import ./helpers {
-  at, center, layout, opacity_slider, rgb, rgba, ring, sky, slider, square, triangle,
+  at, center, layout, oblong, open, pixels_per_unit, rgb, rgba, ring, sky, slider, square, triangle,
 }
 
 fn colors(picker: Picker, channel: Channel) -> Text {
@@ -26,9 +26,9 @@ test "at black, the tracks and the shade area still show the remembered hue" {
 
 test "a control has colors only where it is" {
   picker = Picker(sky)
-  expect picker.color_at(square, at(210, 20)) == picker.pure_hue()
-  expect picker.color_at(square, at(10, 20)) == rgb(255, 255, 255)
-  expect picker.color_at(ring, at(500, 190)) == rgb(0, 255, 255)
+  expect picker.color_at(oblong, at(210, 420)) == picker.pure_hue()
+  expect picker.color_at(oblong, at(10, 420)) == rgb(255, 255, 255)
+  expect picker.color_at(ring, at(400, 190)) == rgb(0, 255, 255)
   expect picker.color_at(triangle, center) == rgb(85, 128, 170)
   expect picker.color_at(each(ring, square, slider(:red)), center) is none
   expect picker.color_at(each(layout.controls), at(F64.nan(), 0)) is none
@@ -51,35 +51,35 @@ test "a track's gradient shows the color that a drag there picks" (color: Rgba, 
   stops = picker.gradient(channel)
   y = picker.marker(slider(channel)).y
   _ = picker.pointer_down(layout, picker.marker(slider(channel)))
-  for x in 0..=channel.maximum {
-    point = at(F64(x), y)
+  for reading in 0..=channel.maximum {
+    point = at(F64(reading) * pixels_per_unit(channel), y)
     picker.pointer_move(point)
     shown = if channel == :hue { picker.pure_hue() } else { picker.color() }
-    expect blends_to(stops, F64(x) / F64(channel.maximum), shown)
+    expect blends_to(stops, F64(reading) / F64(channel.maximum), shown)
     expect picker.color_at(slider(channel), point) == shown
     expect picker.gradient(channel) == stops
   }
 }
 
 test "the opacity's track runs from clear to opaque, and red's is opaque" {
-  picker = Picker.with_opacity(rgba(0x6699cc80))
+  picker = open(0x6699cc80)
   expect picker.gradient_rgba(:opacity) == [
     RgbaStop { offset: 0, color: rgba(0x6699cc00) },
     RgbaStop { offset: 1, color: rgba(0x6699ccff) },
   ]
-  expect picker.rgba_at(opacity_slider, at(60, 220)) == rgba(0x6699cc33)
-  expect picker.rgba_at(opacity_slider, at(60, 226)) is none
+  expect picker.rgba_at(slider(:opacity), at(60, 220)) == rgba(0x6699cc33)
+  expect picker.rgba_at(slider(:opacity), at(60, 226)) is none
   expect picker.gradient_rgba(:red).map(stop => stop.color) == [rgba(0x0099ccff), rgba(0xff99ccff)]
 }
 
 test "the opacity's track shows the color that a drag there picks" (color: Rgba) {
   var picker = Picker.with_opacity(color)
-  expect picker.pointer_down(helpers.opacity_layout, picker.marker(opacity_slider))
+  expect picker.pointer_down(layout, picker.marker(slider(:opacity)))
   for x in 0..=300 {
     point = at(F64(x), 220)
     picker.pointer_move(point)
     expect picker.rgba() == Rgba { ..color, alpha: u8((x * 255 + 150) / 300) }
-    expect picker.rgba_at(opacity_slider, point) == picker.rgba()
+    expect picker.rgba_at(slider(:opacity), point) == picker.rgba()
   }
 }
 
@@ -101,6 +101,6 @@ test "every other control is painted opaque, as it is without opacity" (color: R
 test "a picker without opacity paints no track for it" {
   picker = Picker(sky)
   expect picker.gradient(:opacity).is_empty() and picker.gradient_rgba(:opacity).is_empty()
-  expect picker.color_at(opacity_slider, at(60, 220)) is none
-  expect picker.rgba_at(opacity_slider, at(60, 220)) is none
+  expect picker.color_at(slider(:opacity), at(60, 220)) is none
+  expect picker.rgba_at(slider(:opacity), at(60, 220)) is none
 }

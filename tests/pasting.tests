@@ -1,6 +1,6 @@
 // CSS in the hexadecimal field.
 import colorpicker { Picker, TextStatus }
-import ./helpers { at, click, hsv_readings, opacity_slider, rgba, sky }
+import ./helpers { at, click, hsv_readings, open, rgba, sky, slider }
 
 test "pasted CSS is a color, whose digits the field shows once it's left" {
   (text, color, digits) = each(
@@ -9,7 +9,7 @@ test "pasted CSS is a color, whose digits the field shows once it's left" {
     ("rgb(255 136 0)", rgba(0xff8800ff), "#ff8800"),
   )
 
-  var picker = Picker.with_opacity(rgba(0x6699cc80))
+  var picker = open(0x6699cc80)
   picker.type_text(:hex, text)
   expect picker.rgba() == color and picker.text(:hex) == text and picker.text_status(:hex) == :valid
   picker.leave(:hex)
@@ -17,16 +17,16 @@ test "pasted CSS is a color, whose digits the field shows once it's left" {
 }
 
 test "a pasted black keeps the hue, the saturation and the opacity's marker" {
-  var picker = Picker.with_opacity(rgba(0x6699cc80))
+  var picker = open(0x6699cc80)
   if each(false, true) {
     picker.press(:opacity, :end)
     click(edit picker, at(151, 220))
   }
 
-  before = picker.marker(opacity_slider)
+  before = picker.marker(slider(:opacity))
   picker.type_text(:hex, "rgba(0,0,0,.5)")
   expect picker.rgba() == rgba(0x00000080) and hsv_readings(picker) == (210, 50, 0)
-  expect picker.marker(opacity_slider) == before
+  expect picker.marker(slider(:opacity)) == before
 }
 
 test "CSS that's unfinished or wrong leaves the color" {
@@ -38,13 +38,13 @@ test "CSS that's unfinished or wrong leaves the color" {
     ("rgb(255, 136 0)", :invalid),
   )
 
-  var picker = Picker.with_opacity(rgba(0x6699cc80))
+  var picker = open(0x6699cc80)
   picker.type_text(:hex, text)
   expect picker.text_status(:hex) == status and picker.rgba() == rgba(0x6699cc80)
 }
 
 test "editing valid CSS works from the color before it, as editing eight digits does" {
-  var picker = Picker.with_opacity(rgba(0x6699cc80))
+  var picker = open(0x6699cc80)
   picker.type_text(:hex, "rgb(0 255 0 / 20%)")
   picker.type_text(:hex, "rgb(0 0 0 / 20%")
   expect picker.rgba() == rgba(0x6699cc80)

@@ -1,8 +1,8 @@
 // Which control a press goes to, and whether it takes hold of the marker.
 import colorpicker { Channel, Control, Layout, Picker, Point, Slider }
-import ./helpers { at, layout, rgb, sky, slider, square }
+import ./helpers { at, gap, layout, only, rgb, sky, slider, square }
 import ./shapes {
-  Shade, Shape, beside_edges, depth, gap, has_marker_at, marker_place, resting_place, toward,
+  Shade, Shape, beside_edges, depth, has_marker_at, marker_place, resting_place, toward,
 }
 
 test "a control is pressed and painted up to its edges, and no further" (
@@ -14,7 +14,7 @@ test "a control is pressed and painted up to its edges, and no further" (
     is_inside = depth(control, shade, point) > 0.0
     var picker = shade.picker()
     expect (picker.color_at(control, point) is not none) == is_inside
-    expect picker.pointer_down(Layout { controls: [control], marker_radius: 0 }, point) == is_inside
+    expect picker.pointer_down(only(control, 0), point) == is_inside
   }
 }
 
@@ -48,7 +48,7 @@ test "of two markers in reach, the nearer gets the press, or the first if they'r
 test "a marker is held from as far as marker_radius, and from further it jumps to the pointer" {
   (x, red) = each((108.0, 102), (108.01, 108), (96.0, 102), (95.99, 96))
   var picker = Picker(sky)
-  expect picker.pointer_down(layout, at(x, 200)) and picker.dragged() == slider(:red)
+  expect picker.pointer_down(layout, at(x, 240)) and picker.dragged() == slider(:red)
   expect picker.reading(:red) == red
 }
 

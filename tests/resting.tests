@@ -1,11 +1,7 @@
 // Where markers go, on controls of any size, place and direction.
-import colorpicker { Control, Layout, Picker, Triangle }
-import ./helpers { at, center, hsv_readings, is_near, sky, turning }
+import colorpicker { Picker }
+import ./helpers { at, center, fixed_triangle, hsv_readings, is_near, layout, only, sky, slider }
 import ./shapes { Degrees, Shade, Shape, has_marker_at, marker_place, resting_place, toward }
-
-fn only(control: Control, marker_radius: F64) -> Layout {
-  Layout { controls: [control], marker_radius }
-}
 
 test "every marker is where its readings say" (shape: Shape, shade: Shade) {
   control = shape.control()
@@ -38,12 +34,31 @@ test "a held marker keeps its offset, and rests in the same way" (
   }
 }
 
+test "a marker in the tests' layout rests at its nearest point along any path" (
+  path: List<(i16, i16)>,
+) {
+  shade = Shade { hue: 48, saturation: 20, value: 98, opacity: 100 }
+  var picker = shade.picker()
+  press =
+    each(at(50, 500), at(490, 100), at(20, 240), at(200, 260), at(90, 280), at(5, 300), at(5, 220))
+  expect picker.pointer_down(layout, press)
+  control = picker.dragged() else panic("the press began a drag")
+  for (x, y) in path {
+    pointer = at(F64(x) + 0.3, F64(y) + 0.3)
+    picker.pointer_move(pointer)
+    var rest = resting_place(control, shade, pointer)
+    if control == slider(:red) { rest.x = rest.x.round() }  // It has a pixel for each byte.
+    expect is_near(picker.marker(control), rest, 0.01)
+  }
+}
+
 test "a fixed triangle has its hue at the top, whatever the hue is" {
-  fixed: Control = :triangle(Triangle { ..turning, turns_with_hue: false })
   var picker = Picker(sky)
-  expect picker.pointer_down(only(fixed, 0), center)
-  picker.pointer_move(at(500, 0))
-  expect hsv_readings(picker) == (210, 100, 100) and is_near(picker.marker(fixed), at(500, 30))
-  picker.pointer_move(at(500, 200))
-  expect hsv_readings(picker) == (210, 0, 50) and is_near(picker.marker(fixed), at(500, 135))
+  expect picker.pointer_down(only(fixed_triangle, 0), center)
+  picker.pointer_move(at(400, 0))
+  expect hsv_readings(picker) == (210, 100, 100)
+  expect is_near(picker.marker(fixed_triangle), at(400, 24))
+  picker.pointer_move(at(400, 200))
+  expect hsv_readings(picker) == (210, 0, 50)
+  expect is_near(picker.marker(fixed_triangle), at(400, 138))
 }

@@ -1,8 +1,8 @@
 // Generated sessions that mix every control, checked by what the user would see.
 import colorpicker { Channel, Control, Field, Picker, Point, Rgb, Rgba, SliderKey, hex, hex_rgba }
-import ./helpers { at, center, hsv_readings, is_near, layout }
+import ./helpers { at, hsv_readings, is_near, layout, slider }
 
-type Place = Int where 0 <= it < 10  // One of the layout's controls.
+type Place = Int where 0 <= it < 11  // One of the layout's controls.
 type Finger = Int where 0 <= it <= 1
 type TypedSize = Int where 0 <= it <= 9  // How much of a color's text has been typed.
 
@@ -150,12 +150,12 @@ test "the opacity and the rest of the color leave each other alone" (
   first: Opening,
   steps: List<Step>,
 ) {
-  opacity = helpers.slider(:opacity)
+  opacity = slider(:opacity)
   var picker = first.picker()
   for step in steps {
     before = copy picker
     play(edit picker, step)
-    if not picker.has_opacity { expect picker.marker(opacity) == at(100, 320) }
+    if not picker.has_opacity { expect picker.marker(opacity) == at(300, 220) }
 
     is_on_opacity = match step {
       :down(_, _, _) | :move(_, _, _) => picker.dragged() == opacity
@@ -385,7 +385,7 @@ fn Model.expect_follow(self, edit picker: Picker, mine: Picker?, color: Rgb, alp
   }
 
   for control in layout.controls {
-    expected = if control == helpers.slider(:opacity) { opacity } else { shade }
+    expected = if control == slider(:opacity) { opacity } else { shade }
     expect picker.marker(control) == expected.marker(control)
   }
 
@@ -521,35 +521,5 @@ test "a move without snapping goes as if nothing in its drag had snapped" (
     picker.pointer_move(point, snap: snap)
     plain.pointer_move(point)
     if not snap { expect look(picker) == look(plain) }
-  }
-}
-
-// Where the marker belongs, worked out for the test layout. resting.tests covers other layouts.
-fn resting_place(control: Control, pointer: Point) -> Point? {
-  match control {
-    :square(_) => at(pointer.x.clamp(10, 210), pointer.y.clamp(20, 120))
-    :slider(slider) => {
-      x = pointer.x.clamp(0, slider.to.x)
-      at(if slider.channel.is_rgb { x.round() } else { x }, slider.to.y)
-    }
-    :ring(_) => {
-      scale = 90.0 / (pointer.x - center.x).hypot(pointer.y - center.y)
-      at(center.x + (pointer.x - center.x) * scale, center.y + (pointer.y - center.y) * scale)
-    }
-    :triangle(_) => none
-  }
-}
-
-test "a marker rests at its control's nearest point to the pointer" (path: List<(i16, i16)>) {
-  var picker = Picker.with_opacity(Rgba { red: 250, green: 240, blue: 200, alpha: 255 })
-  press =
-    each(at(50, 100), at(590, 100), at(20, 200), at(200, 260), at(90, 280), at(5, 300), at(5, 320))
-  expect picker.pointer_down(layout, press)
-  control = picker.dragged() else panic("the press began a drag")
-  for (x, y) in path {
-    pointer = at(F64(x) + 0.3, F64(y) + 0.3)
-    picker.pointer_move(pointer)
-    expect resting_place(control, pointer) is some(rest)
-      and is_near(picker.marker(control), rest, 0.01)
   }
 }

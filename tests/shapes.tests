@@ -1,7 +1,7 @@
 // Generated controls, and plain geometry that says what they should do. It's worked out from
 // README.md, and calls none of the package's own, so that one slip can't be in both.
 import colorpicker { Channel, Control, Picker, Point, Ring, Slider, Square, Triangle }
-import ./helpers { at, rgb, sky }
+import ./helpers { at, gap, rgb, sky }
 
 // Controls are near each other for their size, so they often overlap.
 pub type Coordinate = Int where -40 <= it <= 40
@@ -58,8 +58,6 @@ pub fn Shade.picker(self) -> Picker {
   picker.leave(:number(:opacity))
   picker
 }
-
-pub fn gap(a: Point, b: Point) -> F64 { (a.x - b.x).hypot(a.y - b.y) }
 
 // The point that's this far from another, at an angle clockwise from straight up.
 pub fn toward(from: Point, degrees: F64, length: F64) -> Point {

@@ -1,36 +1,21 @@
 // Drags that snap to round numbers.
-import colorpicker { Control, Layout, Picker, Point, Ring, Slider, Triangle }
-import ./helpers { at, hsv_readings, is_near, opacity_slider, rgba, shades }
+import colorpicker { Layout, Picker, Point }
+import ./helpers {
+  at, center, fixed_triangle, hsv_readings, is_near, layout, only, open, ring, slider, square,
+}
 import ./shapes { toward }
 
-const center = at(400, 100)
-const ring: Control = :ring(Ring { center, inner_radius: 80, outer_radius: 100 })
-const triangle: Control = :triangle(Triangle { center, radius: 76, turns_with_hue: false })
-
-const red_slider: Control =
-  :slider(Slider { channel: :red, from: at(0, 240), to: at(255, 240), thickness: 10 })
-
-const hue_slider: Control =
-  :slider(Slider { channel: :hue, from: at(0, 260), to: at(360, 260), thickness: 10 })
-
-const layout = Layout {
-  controls: [shades, ring, triangle, opacity_slider, red_slider, hue_slider],
-  marker_radius: 6,
-}
-
-fn open(digits: u32) -> Picker { Picker.with_opacity(rgba(digits)) }
-
 // Opens a picker, and presses on it with snapping.
-fn pressed(digits: u32, point: Point) -> Picker {
+fn pressed(digits: u32, point: Point, on: Layout = layout) -> Picker {
   var picker = open(digits)
-  expect picker.pointer_down(layout, point, snap: true)
+  expect picker.pointer_down(on, point, snap: true)
   picker
 }
 
 test "the square snaps the saturation and the value separately, and Escape undoes it all" {
   var picker = pressed(0x6699ccff, at(143, 67))
   expect picker.text(:hex) == "#3674b3" and hsv_readings(picker) == (210, 70, 70)
-  expect is_near(picker.marker(shades), at(140, 60))
+  expect is_near(picker.marker(square), at(140, 60))
   picker.pointer_move(at(150, 70), snap: true)
   expect picker.text(:hex) == "#246bb3" and hsv_readings(picker) == (210, 80, 70)
   picker.pointer_move(at(260, -30), snap: true)
@@ -41,7 +26,7 @@ test "the square snaps the saturation and the value separately, and Escape undoe
 
 test "a move to the same point turns snapping off or on, and releasing keeps what's shown" {
   var picker = pressed(0x6699ccff, at(137, 220))
-  expect picker.text(:hex) == "#6699cc80" and picker.marker(opacity_slider) == at(150, 220)
+  expect picker.text(:hex) == "#6699cc80" and picker.marker(slider(:opacity)) == at(150, 220)
   picker.pointer_move(at(137, 220))
   expect picker.text(:hex) == "#6699cc74" and picker.reading(:opacity) == 46
   picker.pointer_move(at(137, 220), snap: true)
@@ -72,15 +57,15 @@ test "a channel that the drag doesn't set keeps its fraction" {
   var picker = pressed(0xe67e2280, at(143, 67))
   expect picker.text(:hex) == "#b3703680" and picker.reading(:hue) == 28
   expect picker.marker(ring) == before.marker(ring)
-  expect picker.marker(opacity_slider) == before.marker(opacity_slider)
+  expect picker.marker(slider(:opacity)) == before.marker(slider(:opacity))
 
   expect picker.cancel() and picker.pointer_down(layout, at(490, 108), snap: true)
   expect picker.text(:hex) == "#84e62280" and picker.reading(:saturation) == 85
-  expect picker.marker(shades) == before.marker(shades)
+  expect picker.marker(square) == before.marker(square)
 }
 
 test "the triangle snaps the saturation and the value separately" {
-  var picker = pressed(0x6699ccff, center)
+  var picker = pressed(0x6699ccff, center, only(fixed_triangle, 6))
   expect picker.text(:hex) == "#5986b3" and hsv_readings(picker) == (210, 50, 70)
   picker.pointer_move(center)
   expect picker.text(:hex) == "#5580aa" and hsv_readings(picker) == (210, 50, 67)
@@ -118,8 +103,8 @@ test "so does every half of the ring" {
 }
 
 test "a half of the triangle or a slider goes up too" {
-  expect pressed(0x6699ccff, at(400, 81)).reading(:value) == 80
-  expect pressed(0x6699ccff, at(400, 81.001)).reading(:value) == 70
+  expect pressed(0x6699ccff, at(400, 81), only(fixed_triangle, 6)).reading(:value) == 80
+  expect pressed(0x6699ccff, at(400, 81.001), only(fixed_triangle, 6)).reading(:value) == 70
   expect pressed(0x6699ccff, at(135, 220)).reading(:opacity) == 50
   expect pressed(0x6699ccff, at(134.999, 220)).reading(:opacity) == 40
   expect pressed(0x6699ccff, at(8.5, 240)).reading(:red) == 17
@@ -135,9 +120,9 @@ test "red snaps from the pointer, and not from the byte that it would show" {
 
 test "where the triangle snaps to black, it keeps the saturation and its fraction" {
   before = open(0xe67e22ff)
-  var picker = pressed(0xe67e22ff, at(461, 137))
+  var picker = pressed(0xe67e22ff, at(461, 137), only(fixed_triangle, 6))
   expect picker.text(:hex) == "#000000" and picker.marker(ring) == before.marker(ring)
-  expect picker.marker(shades).x == before.marker(shades).x
+  expect picker.marker(square).x == before.marker(square).x
   picker.pointer_move(at(461, 137))
   expect picker.reading(:value) == 4
 }
@@ -150,9 +135,9 @@ test "the ring's very center snaps the hue from before" {
   (color, hue) = each((0xe67e22ff, 30.0), (0xff0010ff, 0.0))
   var picker = pressed(u32(color), at(490, 108))
   picker.pointer_move(center, snap: true)
-  expect is_near(picker.marker(hue_slider), at(hue, 260))
+  expect is_near(picker.marker(slider(:hue)), at(hue, 260))
   picker.pointer_move(center)
-  expect picker.marker(hue_slider) == open(u32(color)).marker(hue_slider)
+  expect picker.marker(slider(:hue)) == open(u32(color)).marker(slider(:hue))
 }
 
 test "a pointer that's as far away as it can be snaps to an end" {

@@ -1,11 +1,13 @@
 // A snapped drag on generated controls. A slider is compared with plain geometry, and the others
 // with the same drag without snapping, which resting.tests compares with that geometry.
-import colorpicker { Channel, Control, Layout, Picker, Point }
-import ./helpers { at, rgb, slider }
-import ./shapes { Degrees, Shade, Shape, gap, resting_place, somewhere_inside, toward }
+import colorpicker { Channel, Control, Picker, Point }
+import ./helpers { at, gap, only, pixels_per_unit, rgb, slider }
+import ./shapes { Degrees, Shade, Shape, resting_place, somewhere_inside, toward }
 
-// A reading with its fraction. The helpers' sliders have a pixel for each unit.
-fn exact(picker: Picker, channel: Channel) -> F64 { picker.marker(slider(channel)).x }
+// A reading with its fraction.
+fn exact(picker: Picker, channel: Channel) -> F64 {
+  picker.marker(slider(channel)).x / pixels_per_unit(channel)
+}
 
 fn step_of(channel: Channel) -> Int {
   if channel.is_rgb { 17 } else if channel == :hue { 15 } else { 10 }
@@ -61,9 +63,9 @@ test "a snapped drag puts its channels on their nearest steps, and leaves the ot
     (somewhere_inside(control, shade), at(0, 0), 0.0)
   }
 
-  layout = Layout { controls: [control], marker_radius }
+  alone = only(control, marker_radius)
   var plain = copy before, snapped = copy before
-  expect plain.pointer_down(layout, press) and snapped.pointer_down(layout, press, snap: true)
+  expect plain.pointer_down(alone, press) and snapped.pointer_down(alone, press, snap: true)
   if grip is none {
     place = resting_place(control, shade, press)
     expect_snapped(control, before, Unsnapped { picker: plain, place }, snapped)

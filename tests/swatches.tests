@@ -1,7 +1,5 @@
 import colorpicker { Picker }
-import ./helpers {
-  at, click, hsv_readings, is_near, opacity_layout, opacity_slider, rgb, rgba, sky, square,
-}
+import ./helpers { at, click, hsv_readings, is_near, open, rgb, rgba, sky, slider, square }
 
 test "a swatch sets every channel, and leaves the previous color" {
   var picker = Picker(sky)
@@ -20,7 +18,7 @@ test "black and gray swatches keep the hue" {
 
 test "a swatch that was taken from the square doesn't turn the hue" {
   var picker = Picker(sky)
-  expect picker.color_at(square, at(110, 117.75)) == rgb(3, 4, 6)
+  expect picker.color_at(square, at(100, 195.5)) == rgb(3, 4, 6)
   picker.choose(rgb(3, 4, 6))
   expect hsv_readings(picker) == (210, 50, 2)
 }
@@ -36,45 +34,20 @@ test "reverting to an accepted black brings back its hue and saturation" {
   expect hsv_readings(picker) == (210, 50, 0)
 }
 
-test "following the app's color waits until a run of keys is over" {
-  var picker = Picker(sky)
-  picker.press(:value, :home)
-  expect picker.follow(picker.color())
-  expect picker.cancel() and picker.color() == sky
-
-  picker.press(:value, :home)
-  expect not picker.follow(rgb(1, 2, 3)) and picker.color() == rgb(0, 0, 0)
-  picker.leave(:number(:value))
-  expect picker.follow(rgb(1, 2, 3))
-  expect not picker.cancel() and picker.color() == rgb(1, 2, 3)
-}
-
 test "a swatch moves the opacity only if it has another byte for it" {
-  var picker = Picker.with_opacity(rgba(0x6699ccff))
+  var picker = open(0x6699ccff)
   click(edit picker, at(151, 220))
   expect picker.rgba() == rgba(0x6699cc80)
   expect picker.choose_rgba(rgba(0xff000080)) and picker.rgba() == rgba(0xff000080)
-  expect is_near(picker.marker(opacity_slider), at(151, 220))
+  expect is_near(picker.marker(slider(:opacity)), at(151, 220))
   picker.choose(rgb(0, 255, 0))
-  expect picker.rgba() == rgba(0x00ff0080) and is_near(picker.marker(opacity_slider), at(151, 220))
+  expect picker.rgba() == rgba(0x00ff0080)
+    and is_near(picker.marker(slider(:opacity)), at(151, 220))
 
   expect picker.choose_rgba(rgba(0x00000000))
   expect hsv_readings(picker) == (120, 100, 0) and picker.reading(:opacity) == 0
   picker.revert()
   expect picker.rgba() == rgba(0x6699ccff)
-}
-
-test "a copy that differs only in opacity waits until a drag is over" {
-  var picker = Picker.with_opacity(rgba(0x6699ccff))
-  expect picker.pointer_down(opacity_layout, at(150, 220))
-  expect not picker.follow_rgba(rgba(0x6699cc40))
-  picker.type_text(:hex, "#6699cc40")
-  expect picker.follow_rgba(rgba(0x6699cc80)) and picker.follow(sky)
-  expect picker.dragged() == opacity_slider and picker.marker(opacity_slider) == at(150, 220)
-
-  picker.pointer_cancel()
-  expect picker.rgba() == rgba(0x6699ccff)
-  expect picker.follow_rgba(rgba(0x6699cc40)) and picker.rgba() == rgba(0x6699cc40)
 }
 
 test "a picker without opacity refuses a swatch or a copy that isn't opaque" {

@@ -1,5 +1,5 @@
 import colorpicker { Channel, Field, Picker, Rgba, TextStatus, hex_rgba }
-import ./helpers { at, click, hsv_readings, layout, opacity_slider, rgb, rgba, sky }
+import ./helpers { at, click, hsv_readings, layout, open, rgb, rgba, sky, slider }
 
 // Replaces a field's text, a key at a time.
 fn type_slowly(edit picker: Picker, field: Field, text: Str) {
@@ -133,7 +133,7 @@ test "a number field says whether its text can be used" {
 test "a press that hits no control leaves half-typed text alone" {
   var picker = Picker(sky)
   picker.type_text(:hex, "#12")
-  expect not picker.pointer_down(layout, each(at(300, 50), at(F64.nan(), 50)))
+  expect not picker.pointer_down(layout, each(at(250, 50), at(F64.nan(), 50)))
   picker.pointer_up()
   expect picker.text(:hex) == "#12"
 }
@@ -149,13 +149,13 @@ test "leaving another field doesn't end a channel's run of keys" {
 test "a touch that's canceled to scroll the page doesn't undo a typed color" {
   var picker = Picker(sky)
   picker.type_text(:hex, "123456")
-  expect not picker.pointer_down(layout, at(300, 50), 1)
+  expect not picker.pointer_down(layout, at(250, 50), 1)
   picker.pointer_cancel(1)
   expect picker.color() == rgb(0x12, 0x34, 0x56) and picker.text(:hex) == "123456"
 }
 
 test "eight digits are typed through two shorthands and an opaque color" {
-  var picker = Picker.with_opacity(rgba(0x6699cc80))
+  var picker = open(0x6699cc80)
   steps: List<(Text, TextStatus, u32)> = [
     ("#", :incomplete, 0x6699cc80),
     ("#8", :incomplete, 0x6699cc80),
@@ -181,11 +181,11 @@ test "eight digits are typed through two shorthands and an opaque color" {
 
 test "text with the opacity's own byte doesn't move its marker" {
   (x, text) = each((160.4, "#ff000088"), (160.4, "#f008"), (299.6, "#ff0000"), (299.6, "#f00"))
-  var picker = Picker.with_opacity(rgba(0x6699cc00))
+  var picker = open(0x6699cc00)
   click(edit picker, at(x, 220))
-  before = picker.marker(opacity_slider)
+  before = picker.marker(slider(:opacity))
   picker.type_text(:hex, text)
-  expect picker.color() == rgb(255, 0, 0) and picker.marker(opacity_slider) == before
+  expect picker.color() == rgb(255, 0, 0) and picker.marker(slider(:opacity)) == before
 }
 
 test "four or eight digits aren't a color to a picker without opacity" {
@@ -208,4 +208,34 @@ test "eight digits that are typed slowly remember what six would" (first: Rgba, 
   type_slowly(edit picker, :hex, hex_rgba(color))
   plain.choose(color.rgb())
   expect picker.rgba() == color and hsv_readings(picker) == hsv_readings(plain)
+}
+
+test "a number that the field already shows is ignored, but is exact after other text" {
+  var picker = open(0x6699ccfe)
+  picker.type_text(:number(:opacity), "100")
+  expect picker.rgba() == rgba(0x6699ccfe) and not picker.cancel()
+  picker.type_text(:number(:opacity), "10")
+  expect picker.rgba() == rgba(0x6699cc1a)
+  picker.type_text(:number(:opacity), "100")
+  expect picker.rgba() == rgba(0x6699ccff)
+  expect picker.cancel() and picker.rgba() == rgba(0x6699ccfe)
+}
+
+test "a typed gray keeps a saturation that still rounds to it" {
+  var picker = open(0x6699ccff)
+  picker.type_text(:number(:saturation), "5")
+  picker.leave(:number(:saturation))
+  picker.type_text(:hex, "#111111")
+  expect hsv_readings(picker) == (210, 5, 7)
+  picker.press(:value, :end)
+  expect picker.rgba() == rgba(0xf2f9ffff)
+}
+
+test "a press takes over from four digits as it does from any color" {
+  var picker = open(0x6699ccff)
+  picker.type_text(:hex, "#6699c")
+  picker.type_text(:hex, "#6699")
+  expect picker.rgba() == rgba(0x66669999)
+  expect picker.pointer_down(layout, at(200, 0)) and picker.rgba() == rgba(0x0000ff99)
+  expect picker.cancel() and picker.rgba() == rgba(0x66669999)
 }

@@ -1,41 +1,43 @@
 import colorpicker { Picker, Point, Triangle }
-import ./helpers { at, center, hsv_readings, is_near, layout, rgb, ring, sky, triangle, turning }
+import ./helpers {
+  at, center, gap, hsv_readings, is_near, layout, rgb, ring, sky, triangle, turning,
+}
 
 test "the hue follows the pointer's direction, however far it is from the ring" {
   (pointer, hue, marker) = each(
-    (at(500, 99), 0, at(500, 10)),
-    (at(590, 100), 90, at(590, 100)),
-    (at(500, 5000), 180, at(500, 190)),
-    (at(-1e308, 100), 270, at(410, 100)),
-    (at(499.999, 0), 0, at(500, 10)),
+    (at(400, 99), 0, at(400, 10)),
+    (at(490, 100), 90, at(490, 100)),
+    (at(400, 5000), 180, at(400, 190)),
+    (at(-1e308, 100), 270, at(310, 100)),
+    (at(399.999, 0), 0, at(400, 10)),
   )
 
   var picker = Picker(sky)
-  expect picker.pointer_down(layout, at(595, 110))
+  expect picker.pointer_down(layout, at(495, 110))
   picker.pointer_move(pointer)
   expect hsv_readings(picker) == (hue, 50, 80) and is_near(picker.marker(ring), marker)
 }
 
 test "the ring's very center has no direction, so it gives the hue from before" {
   var picker = Picker(sky)
-  _ = picker.pointer_down(layout, at(590, 100))
+  _ = picker.pointer_down(layout, at(490, 100))
   picker.pointer_move(center)
   expect picker.color() == sky
 }
 
 test "the gaps inside and outside the ring aren't controls" {
   var picker = Picker(sky)
-  expect not picker.pointer_down(layout, each(at(579, 100), at(601, 100), at(432, 100)))
+  expect not picker.pointer_down(layout, each(at(479, 100), at(501, 100), at(332, 100)))
 }
 
 test "the triangle points at the hue, unless it's fixed" {
   picker = Picker(rgb(0, 255, 255))
   half_side = 35.0 * 3.0.sqrt()
   turned = picker.corners(turning)
-  expect is_near(turned.hue, at(500, 170))
-  expect is_near(turned.black, at(500.0 - half_side, 65))
-  expect is_near(turned.white, at(500.0 + half_side, 65))
-  expect is_near(picker.corners(Triangle { ..turning, turns_with_hue: false }).hue, at(500, 30))
+  expect is_near(turned.hue, at(400, 170))
+  expect is_near(turned.black, at(400.0 - half_side, 65))
+  expect is_near(turned.white, at(400.0 + half_side, 65))
+  expect is_near(picker.corners(Triangle { ..turning, turns_with_hue: false }).hue, at(400, 30))
 }
 
 test "the triangle mixes the colors at its corners" {
@@ -63,11 +65,9 @@ test "the triangle's black corner keeps the hue and the saturation" {
 test "a drag from the triangle onto the ring doesn't turn the hue" {
   var picker = Picker(sky)
   _ = picker.pointer_down(layout, center)
-  picker.pointer_move(at(590, 100))
+  picker.pointer_move(at(490, 100))
   expect picker.dragged() == triangle and picker.reading(:hue) == 210
 }
-
-fn gap(a: Point, b: Point) -> F64 { (a.x - b.x).hypot(a.y - b.y) }
 
 // Which side of the line from a to b the point is on.
 fn side(a: Point, b: Point, point: Point) -> F64 {
@@ -99,7 +99,7 @@ test "the triangle's marker is at its nearest point to the pointer" {
     (corners.black, corners.hue),
   ]
   _ = picker.pointer_down(layout, center)
-  for x in 360..640 by 23 {
+  for x in 260..540 by 23 {
     for y in -40..240 by 23 {
       pointer = at(F64(x), F64(y))
       picker.pointer_move(pointer)
