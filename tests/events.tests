@@ -39,6 +39,22 @@ pub type Event =
   | accept
   | revert
 
+// Mostly the shade area's two channels, whose keys are seldom together in a session of any events.
+pub type Axis = Channel where it is :saturation | :value
+pub type Steering = press(Axis, SliderKey) | type_number(Axis, u8) | leave(Axis) | other(Event)
+
+// Numbers near the ends and the middle, so that keys and typing often come back to a gray.
+pub type Stroke = key(SliderKey) | number(Byte) | erase
+
+pub fn Steering.event(self) -> Event {
+  match self {
+    :press(axis, key) => :press(axis, key)
+    :type_number(axis, number) => :type_number(axis, number)
+    :leave(axis) => :leave(:number(axis))
+    :other(event) => event
+  }
+}
+
 pub fn Byte.value(self) -> u8 {
   match self {
     :zero => 0

@@ -1,7 +1,7 @@
 // What a session's events should do, by the rules in README.md and NOTES.md. It reads the picker
 // only as an app would, and shares no code with it, so that one slip can't be in both.
-import colorpicker { Channel, Control, Field, Picker, Point, Rgb, Rgba, hex_rgba }
-import ./events { Event, Finger, takes_alpha }
+import colorpicker { Channel, Control, Field, Picker, Point, Rgba, hex_rgba }
+import ./events { Event, Finger, Opening, takes_alpha }
 import ./helpers { hsv_readings, is_near, layout, slider }
 
 pub const fields: List<Field> = [Field.hex] + Channel.all.map(channel => Field.number(channel))
@@ -13,9 +13,34 @@ pub fn look(picker: Picker) -> Look {
   (picker.rgba(), hsv_readings(picker), layout.controls.map(control => picker.marker(control)))
 }
 
-// What the user is in the middle of, and how the picker looked when that began.
+// What the user is in the middle of.
 pub type Activity = idle | dragging(Finger) | keying(Channel) | typing(Field, Text)
-pub data Model { activity: Activity, start: Look }
+
+// `start` is how the picker looked when the activity began, and `given` is the picker as it was
+// when the user last gave it a color.
+pub data Model { activity: Activity, start: Look, given: Picker? }
+
+// A picker and its model, which have had the same events.
+pub data Session { picker: Picker, model: Model }
+
+pub fn Session.new(opening: Opening) -> Session {
+  picker = opening.picker()
+  Session { picker, model: Model { activity: :idle, start: look(picker), given: none } }
+}
+
+// The model goes first, since it reads the picker as it was before the event.
+pub fn Session.play(edit self, event: Event) {
+  gives_color = @model.gives_color(event, @picker)
+  @model.play(event, @picker)
+  events.play(edit @picker, event)
+  if gives_color { @model.given = @picker }
+}
+
+pub fn Session.after(opening: Opening, played: [Event]) -> Session {
+  var session = Session(opening)
+  for event in played { session.play(event) }
+  session
+}
 
 fn Model.begin(edit self, activity: Activity, picker: Picker) {
   is_same = match (@activity, activity) {
@@ -48,8 +73,7 @@ fn Model.type_text(edit self, field: Field, text: Str, picker: Picker) {
   if @is_typing(field, text, picker) { @begin(:typing(field, text), picker) }
 }
 
-// Takes an event by the rules in NOTES.md. The picker hasn't taken it yet.
-pub fn Model.play(edit self, event: Event, picker: Picker) {
+fn Model.play(edit self, event: Event, picker: Picker) {
   match event {
     :pointer_down(spot, finger, _) => {
       if @activity is :dragging(other) and other != finger { return }
@@ -74,8 +98,8 @@ pub fn Model.play(edit self, event: Event, picker: Picker) {
   }
 }
 
-// Whether this event gives my color. The picker hasn't taken it yet.
-pub fn Model.gives_color(self, event: Event, picker: Picker) -> Bool {
+// Whether the user gives a color by this event.
+fn Model.gives_color(self, event: Event, picker: Picker) -> Bool {
   match event {
     :pointer_down(_, finger, _) if @activity is :dragging(other) and other != finger => false
     :pointer_down(spot, _, _) => is_on_control(picker, spot.point(picker))
@@ -88,48 +112,6 @@ pub fn Model.gives_color(self, event: Event, picker: Picker) -> Bool {
     :cancel => @activity != :idle
     :follow(_) | :follow_rgba(_, _) | :echo | :resend_text(_) => false
     :pointer_up(_) | :leave(_) | :accept => false
-  }
-}
-
-pub fn Model.expect_texts(self, picker: Picker) {
-  for field in fields {
-    if @activity is :typing(typed, text) and typed == field {
-      expect picker.text(field) == text
-    } else {
-      expect picker.text(field) == tidy_text(picker, field)
-    }
-  }
-}
-
-// Sends a copy. `mine` is the picker as it was when it last got my color.
-pub fn Model.expect_follow(self, edit picker: Picker, mine: Picker?, color: Rgb, alpha: u8?) {
-  var swatch = copy picker
-  if alpha is some(byte) {
-    if @activity == :idle { _ = swatch.choose_rgba(color.with_alpha(byte)) }
-    expect picker.follow_rgba(color.with_alpha(byte)) == (swatch.rgba() == color.with_alpha(byte))
-  } else {
-    if @activity == :idle { swatch.choose(color) }
-    expect picker.follow(color) == (swatch.color() == color)
-  }
-
-  expect picker.rgba() == swatch.rgba() and picker.dragged() == swatch.dragged()
-  @expect_texts(picker)
-
-  shade = if mine is some(left) and left.color() == swatch.color() { left } else { swatch }
-  opacity = if mine is some(left) and left.rgba().alpha == swatch.rgba().alpha {
-    left
-  } else {
-    swatch
-  }
-
-  for control in layout.controls {
-    expected = if control == slider(:opacity) { opacity } else { shade }
-    expect picker.marker(control) == expected.marker(control)
-  }
-
-  for channel in Channel.all {
-    expected = if channel == :opacity { opacity } else { shade }
-    expect picker.reading(channel) == expected.reading(channel)
   }
 }
 

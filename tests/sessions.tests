@@ -1,23 +1,74 @@
 // Generated sessions that mix every control, checked by what the user would see.
-import colorpicker { Channel, Field, Picker, SliderKey, hex }
-import ./events { Byte, Event, Opening, Snap, Spot, Swatch, TypedSize, play, takes_alpha }
+import colorpicker { Channel, Field, Picker, Rgb, hex }
+import ./events {
+  Byte, Event, Opening, Snap, Spot, Steering, Stroke, Swatch, TypedSize, play, takes_alpha,
+}
 import ./helpers { at, layout, slider }
-import ./model { Model, controls_of, fields, has_channel, look, tidy_text }
+import ./model { Model, Session, controls_of, fields, has_channel, look, tidy_text }
 
-fn after(first: Opening, events: [Event]) -> Picker {
-  var picker = first.picker()
-  for event in events { play(edit picker, event) }
-  picker
+fn expect_texts(picker: Picker, model: Model) {
+  for field in fields {
+    if model.activity is :typing(typed, text) and typed == field {
+      expect picker.text(field) == text
+    } else {
+      expect picker.text(field) == tidy_text(picker, field)
+    }
+  }
+}
+
+fn expect_gestures_of_model(first: Opening, events: [Event]) {
+  var session = Session(first)
+  for event in events {
+    session.play(event)
+    Session { picker, model } = session
+    expect (picker.dragged() is not none) == (model.activity is :dragging(_))
+    expect_texts(picker, model)
+
+    var canceled = copy picker
+    expect canceled.cancel() == (model.activity != :idle)
+    expect look(canceled) == if model.activity == :idle { look(picker) } else { model.start }
+  }
+}
+
+// Sends a copy, which should act as a swatch does, except where it has the user's bytes.
+fn expect_follow(edit picker: Picker, model: Model, color: Rgb, alpha: u8?) {
+  var swatch = copy picker
+  if alpha is some(byte) {
+    if model.activity == :idle { _ = swatch.choose_rgba(color.with_alpha(byte)) }
+    expect picker.follow_rgba(color.with_alpha(byte)) == (swatch.rgba() == color.with_alpha(byte))
+  } else {
+    if model.activity == :idle { swatch.choose(color) }
+    expect picker.follow(color) == (swatch.color() == color)
+  }
+
+  expect picker.rgba() == swatch.rgba() and picker.dragged() == swatch.dragged()
+  expect_texts(picker, model)
+
+  shade = if model.given is some(left) and left.color() == swatch.color() { left } else { swatch }
+  opacity = if model.given is some(left) and left.rgba().alpha == swatch.rgba().alpha {
+    left
+  } else {
+    swatch
+  }
+
+  for control in layout.controls {
+    expected = if control == slider(:opacity) { opacity } else { shade }
+    expect picker.marker(control) == expected.marker(control)
+  }
+
+  for channel in Channel.all {
+    expected = if channel == :opacity { opacity } else { shade }
+    expect picker.reading(channel) == expected.reading(channel)
+  }
 }
 
 test "each event changes only what it should" (first: Opening, events: List<Event>) {
-  var picker = first.picker(), accepted = look(picker)
-  var model = Model { activity: :idle, start: look(picker) }
+  var session = Session(first), accepted = look(session.picker)
   for event in events {
-    before = look(picker)
-    dragged = picker.dragged()
-    model.play(event, picker)
-    play(edit picker, event)
+    before = look(session.picker)
+    dragged = session.picker.dragged()
+    session.play(event)
+    Session { picker, model } = session
     match event {
       :pointer_move(_, _, _) => expect picker.dragged() == dragged
       :pointer_up(_) | :leave(_) | :echo | :resend_text(_) => expect look(picker) == before
@@ -71,21 +122,6 @@ test "the opacity and the rest of the color leave each other alone" (
   }
 }
 
-fn expect_gestures_of_model(first: Opening, events: [Event]) {
-  var picker = first.picker()
-  var model = Model { activity: :idle, start: look(picker) }
-  for event in events {
-    model.play(event, picker)
-    play(edit picker, event)
-    expect (picker.dragged() is not none) == (model.activity is :dragging(_))
-    model.expect_texts(picker)
-
-    var canceled = copy picker
-    expect canceled.cancel() == (model.activity != :idle)
-    expect look(canceled) == if model.activity == :idle { look(picker) } else { model.start }
-  }
-}
-
 test "a drag, typing or a run of keys lasts just as long as it should" (
   first: Opening,
   events: List<Event>,
@@ -93,20 +129,11 @@ test "a drag, typing or a run of keys lasts just as long as it should" (
   expect_gestures_of_model(first, events)
 }
 
-// Mostly the shade area's two channels, whose keys are seldom together in a session of any events.
-type Axis = Channel where it is :saturation | :value
-type Steering = press(Axis, SliderKey) | type_number(Axis, u8) | leave(Axis) | other(Event)
-
 test "an edit in the shade area lasts just as long as it should" (
   first: Opening,
-  events: List<Steering>,
+  steering: List<Steering>,
 ) {
-  expect_gestures_of_model(first, events.map(event => match event {
-    :press(axis, key) => Event.press(axis, key)
-    :type_number(axis, number) => Event.type_number(axis, number)
-    :leave(axis) => Event.leave(:number(axis))
-    :other(other) => other
-  }))
+  expect_gestures_of_model(first, steering.map(input => input.event()))
 }
 
 test "text gives the same color whatever was typed earlier in its edit" (
@@ -114,7 +141,7 @@ test "text gives the same color whatever was typed earlier in its edit" (
   events: List<Event>,
   texts: List<(Swatch, Byte, TypedSize)>,
 ) {
-  var picker = after(first, events)
+  var picker = Session.after(first, events).picker
   picker.accept()
   before = copy picker
   for (swatch, alpha, size) in texts {
@@ -126,15 +153,12 @@ test "text gives the same color whatever was typed earlier in its edit" (
   }
 }
 
-// Numbers near the ends and the middle, so that keys and typing often come back to a gray.
-type Stroke = key(SliderKey) | number(Byte) | erase
-
 test "a channel's keys and typing work from the color before them all" (
   first: Opening,
   events: List<Event>,
   strokes: List<Stroke>,
 ) {
-  var picker = after(first, events)
+  var picker = Session.after(first, events).picker
   picker.accept()
   before = copy picker
   channel = each(Channel.all.filter(channel => has_channel(before, channel)))
@@ -166,21 +190,18 @@ test "follow waits for a drag or an edit, and then acts as a swatch that brings 
   sent: Swatch,
   alpha: Byte?,
 ) {
-  var picker = first.picker(), mine: Picker? = none
-  var model = Model { activity: :idle, start: look(picker) }
+  var session = Session(first)
   for event in events {
-    is_mine = model.gives_color(event, picker)
-    model.play(event, picker)
-    play(edit picker, event)
-    if is_mine { mine = picker }
+    session.play(event)
+    Session { picker, model } = session
 
     // Another copy comes first, and then one of the latest color, which may be mine, or of mine.
     var followed = copy picker
-    for echo in [picker.rgba(), (mine else picker).rgba()] {
-      model.expect_follow(edit followed, mine, sent.color(), alpha?.value())
-      model.expect_follow(edit followed, mine, echo.rgb(), none)
-      model.expect_follow(edit followed, mine, sent.color(), echo.alpha)
-      model.expect_follow(edit followed, mine, echo.rgb(), echo.alpha)
+    for echo in [picker.rgba(), (model.given else picker).rgba()] {
+      expect_follow(edit followed, model, sent.color(), alpha?.value())
+      expect_follow(edit followed, model, echo.rgb(), none)
+      expect_follow(edit followed, model, sent.color(), echo.alpha)
+      expect_follow(edit followed, model, echo.rgb(), echo.alpha)
     }
   }
 }
@@ -189,20 +210,19 @@ test "no text that another field ever showed disturbs the control in use" (
   first: Opening,
   events: List<Event>,
 ) {
-  var picker = first.picker(), echoed = first.picker()
-  var model = Model { activity: :idle, start: look(picker) }
+  var session = Session(first), resent = first.picker()
   var shown = Set<(Field, Text)>()
   for event in events {
-    for field in fields { shown.add((field, picker.text(field))) }
-    model.play(event, picker)
-    play(edit picker, event)
-    play(edit echoed, event)
+    for field in fields { shown.add((field, session.picker.text(field))) }
+    session.play(event)
+    Session { picker, model } = session
+    play(edit resent, event)
     for (field, text) in shown {
-      if not model.takes_text(field) { echoed.type_text(field, text) }
+      if not model.takes_text(field) { resent.type_text(field, text) }
     }
 
-    expect look(echoed) == look(picker) and echoed.dragged() == picker.dragged()
-    expect fields.all(field => echoed.text(field) == picker.text(field))
+    expect look(resent) == look(picker) and resent.dragged() == picker.dragged()
+    expect fields.all(field => resent.text(field) == picker.text(field))
   }
 }
 
@@ -213,14 +233,9 @@ test "once a control is finished with, what's typed in any field is reported exa
   channel: Channel,
   number: u16,
 ) {
-  var picker = first.picker()
-  var model = Model { activity: :idle, start: look(picker) }
-  for event in events {
-    model.play(event, picker)
-    play(edit picker, event)
-  }
-
-  match model.activity {
+  var session = Session.after(first, events)
+  edit picker = session.picker
+  match session.model.activity {
     :idle => {}
     :dragging(finger) => picker.pointer_up(finger)
     :keying(pressed) => picker.leave(:number(pressed))
@@ -237,7 +252,7 @@ test "once a control is finished with, what's typed in any field is reported exa
 }
 
 test "every marker sits on the current color" (first: Opening, events: List<Event>) {
-  picker = after(first, events)
+  picker = Session.after(first, events).picker
   for control in controls_of(picker) {
     // A marker on an edge may be a float's width outside, so this looks just around it.
     marker = picker.marker(control)
@@ -259,7 +274,7 @@ test "every marker sits on the current color" (first: Opening, events: List<Even
 
 test "clicking every marker in turn changes nothing" (first: Opening, events: List<Event>) {
   snap = each(false, true)
-  var picker = after(first, events)
+  var picker = Session.after(first, events).picker
   for finger in 0..=1 { picker.pointer_up(finger) }
   before = look(picker)
   for control in controls_of(picker) {
@@ -278,7 +293,7 @@ test "a move without snapping goes as if nothing in its drag had snapped" (
   press: Spot,
   path: List<(Spot, Snap)>,
 ) {
-  var picker = after(first, events), plain = after(first, events)
+  var picker = Session.after(first, events).picker, plain = copy picker
   start = press.point(picker)
   expect picker.pointer_down(layout, start, snap: true) == plain.pointer_down(layout, start)
   for (spot, snap) in path {
