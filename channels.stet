@@ -1,5 +1,5 @@
 // The seven numbers that a slider or a field can set, and what setting one does to the rest.
-import ./color { Hsv, Level, Rgb, divide_rounding, full, keeps_what_fits }
+import ./color { Hsva, Level, Rgb, divide_rounding, full, keeps_what_fits }
 
 // A channel's reading is the whole number that its field shows, from 0 to `maximum`.
 pub table Channel | maximum: Int | is_rgb: Bool {
@@ -25,7 +25,7 @@ pub table snap_step(channel: Channel) -> Int {
 }
 
 // How far along its slider the color is.
-pub fn level(color: Hsv, channel: Channel) -> Level {
+pub fn level(color: Hsva, channel: Channel) -> Level {
   match channel {
     :red => Int(color.rgb().red) * unit(:red)
     :green => Int(color.rgb().green) * unit(:green)
@@ -37,7 +37,7 @@ pub fn level(color: Hsv, channel: Channel) -> Level {
   }
 }
 
-pub fn reading(color: Hsv, channel: Channel) -> Int {
+pub fn reading(color: Hsva, channel: Channel) -> Int {
   // It's the nearest whole number.
   claim 2 * (result * full - level(color, channel) * channel.maximum).abs() <= full
 
@@ -47,7 +47,7 @@ pub fn reading(color: Hsv, channel: Channel) -> Int {
 fn nearest_reading(at: Level, channel: Channel) -> Int { divide_rounding(at, unit(channel)) }
 
 // Returns the color with one channel moved. Red, green and blue go to the nearest byte.
-pub fn with_level(color: Hsv, channel: Channel, to: Level) -> Hsv {
+pub fn with_level(color: Hsva, channel: Channel, to: Level) -> Hsva {
   claim reading(result, channel) == nearest_reading(to, channel)
   claim if not channel.is_rgb { level(result, channel) == to }
   claim if to == level(color, channel) { result == color }
@@ -56,23 +56,23 @@ pub fn with_level(color: Hsv, channel: Channel, to: Level) -> Hsv {
 
   match channel {
     :red | :green | :blue => rgb_at(color, channel, to).remembering(color)
-    :hue => Hsv { ..color, hue: to }
-    :saturation => Hsv { ..color, saturation: to }
-    :value => Hsv { ..color, value: to }
-    :opacity => Hsv { ..color, opacity: to }
+    :hue => Hsva { ..color, hue: to }
+    :saturation => Hsva { ..color, saturation: to }
+    :value => Hsva { ..color, value: to }
+    :opacity => Hsva { ..color, opacity: to }
   }
 }
 
 // What `with_level` would look like. It has no hue to search for, so it's quick enough for pixels.
-pub fn rgb_at(color: Hsv, channel: Channel, to: Level) -> Rgb {
+pub fn rgb_at(color: Hsva, channel: Channel, to: Level) -> Rgb {
   byte = u8(nearest_reading(to, :red))
   match channel {
     :red => Rgb { ..color.rgb(), red: byte }
     :green => Rgb { ..color.rgb(), green: byte }
     :blue => Rgb { ..color.rgb(), blue: byte }
-    :hue => Hsv { ..color, hue: to }.rgb()
-    :saturation => Hsv { ..color, saturation: to }.rgb()
-    :value => Hsv { ..color, value: to }.rgb()
+    :hue => Hsva { ..color, hue: to }.rgb()
+    :saturation => Hsva { ..color, saturation: to }.rgb()
+    :value => Hsva { ..color, value: to }.rgb()
     :opacity => color.rgb()
   }
 }
@@ -94,7 +94,7 @@ pub fn after_key(from: Level, channel: Channel, key: SliderKey) -> Level {
 
 // What a channel's control has to leave alone: the other channels of its kind, the opacity, and
 // whatever the new color has no say in.
-pub spec fn only_moves(channel: Channel, before: Hsv, after: Hsv) -> Bool {
+pub spec fn only_moves(channel: Channel, before: Hsva, after: Hsva) -> Bool {
   if channel.is_rgb {
     (channel == :red or after.rgb().red == before.rgb().red)
       and (channel == :green or after.rgb().green == before.rgb().green)
@@ -111,7 +111,7 @@ pub spec fn only_moves(channel: Channel, before: Hsv, after: Hsv) -> Bool {
 
 // The channel is exactly on a step, with no fraction. This doesn't use `snap_step`, so that a slip
 // there can't be in both.
-pub spec fn is_on_step(color: Hsv, channel: Channel) -> Bool {
+pub spec fn is_on_step(color: Hsva, channel: Channel) -> Bool {
   step = if channel.is_rgb { 17 } else if channel == :hue { 15 } else { 10 }
   shown = reading(color, channel)
   shown % step == 0 and level(color, channel) * channel.maximum == shown * full
@@ -119,22 +119,22 @@ pub spec fn is_on_step(color: Hsv, channel: Channel) -> Bool {
 
 // A gray has kept the hue, black has kept the saturation too, and the same color has kept it all.
 // Any other color has kept whatever still fits it. The opacity doesn't come into this.
-pub spec fn remembers(before: Hsv, after: Hsv) -> Bool {
+pub spec fn remembers(before: Hsva, after: Hsva) -> Bool {
   now = after.rgb()
   is_gray = now.red == now.green and now.green == now.blue
   (not is_gray or after.hue == before.hue)
     and (now != Rgb { red: 0, green: 0, blue: 0 } or after.saturation == before.saturation)
-    and (now != before.rgb() or after == Hsv { ..before, opacity: after.opacity })
+    and (now != before.rgb() or after == Hsva { ..before, opacity: after.opacity })
     and keeps_what_fits(before, after)
 }
 
 // The opacity hasn't moved at all, unless its byte has.
-pub spec fn remembers_opacity(before: Hsv, after: Hsv) -> Bool {
+pub spec fn remembers_opacity(before: Hsva, after: Hsva) -> Bool {
   after.rgba().alpha != before.rgba().alpha or after.opacity == before.opacity
 }
 
 // Wherever a color has the bytes of `mine`, it's exactly `mine`. The opacity counts separately.
-pub spec fn brings_back(mine: Hsv, color: Hsv) -> Bool {
-  (color.rgb() != mine.rgb() or color == Hsv { ..mine, opacity: color.opacity })
+pub spec fn brings_back(mine: Hsva, color: Hsva) -> Bool {
+  (color.rgb() != mine.rgb() or color == Hsva { ..mine, opacity: color.opacity })
     and remembers_opacity(mine, color)
 }

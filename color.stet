@@ -16,10 +16,10 @@ pub data Rgb { red: u8, green: u8, blue: u8 }
 // `alpha` is the opacity as a byte, from 0 for clear to 255 for opaque.
 pub data Rgba { red: u8, green: u8, blue: u8, alpha: u8 }
 
-// This says more than an Rgb can, since a gray still has a hue here, and black has a saturation
+// This says more than an Rgba can, since a gray still has a hue here, and black has a saturation
 // too. Hues of 0 and `full` are both red, and are the two ends of a hue slider. The opacity is
 // finer than its byte, and has no say in the rest.
-pub data Hsv { hue: Level, saturation: Level, value: Level, opacity: Level }
+pub data Hsva { hue: Level, saturation: Level, value: Level, opacity: Level }
 
 pub fn Rgb.with_alpha(self, alpha: u8) -> Rgba {
   Rgba { red: @red, green: @green, blue: @blue, alpha }
@@ -31,7 +31,7 @@ internal fn Rgb.is_gray(self) -> Bool { @red == @green and @green == @blue }
 
 internal fn Rgb.is_black(self) -> Bool { @is_gray() and @red == 0 }
 
-internal fn Hsv.rgb(self) -> Rgb {
+internal fn Hsva.rgb(self) -> Rgb {
   Rgb {
     red: dimmed(@value, @saturation, fade(@hue, 0)),
     green: dimmed(@value, @saturation, fade(@hue, 2 * sixth)),
@@ -39,7 +39,7 @@ internal fn Hsv.rgb(self) -> Rgb {
   }
 }
 
-internal fn Hsv.rgba(self) -> Rgba { @rgb().with_alpha(alpha_of(@opacity)) }
+internal fn Hsva.rgba(self) -> Rgba { @rgb().with_alpha(alpha_of(@opacity)) }
 
 pub fn alpha_of(opacity: Level) -> u8 {
   // It's the nearest byte, and a half goes up.
@@ -50,7 +50,7 @@ pub fn alpha_of(opacity: Level) -> u8 {
 
 // Returns exactly this color, with the hue and saturation of `memory` wherever they still fit it.
 // Any hue fits a gray, any saturation fits black, and a dark or pale color has room for several.
-internal fn Rgb.remembering(self, memory: Hsv) -> Hsv {
+internal fn Rgb.remembering(self, memory: Hsva) -> Hsva {
   claim result.rgb() == self and result.opacity == memory.opacity
   claim if memory.rgb() == self { result == memory }
   claim if @is_gray() { result.hue == memory.hue }
@@ -59,17 +59,17 @@ internal fn Rgb.remembering(self, memory: Hsv) -> Hsv {
 
   if memory.rgb() == self { return memory }
 
-  fresh = Hsv { ..@hsv(), opacity: memory.opacity }
-  guess = Hsv { ..fresh, hue: memory.hue }
+  fresh = Hsva { ..@hsva(), opacity: memory.opacity }
+  guess = Hsva { ..fresh, hue: memory.hue }
   prove if @is_gray() { guess.rgb() == self }
-  prove if @is_black() { Hsv { ..memory, value: 0 }.rgb() == self }
+  prove if @is_black() { Hsva { ..memory, value: 0 }.rgb() == self }
 
   same_saturation = Span { least: memory.saturation, most: memory.saturation }
   @nearest_shade(guess, same_saturation) else @nearest_shade(guess, all_levels) else fresh
 }
 
 // The same, but with an opacity, which keeps the fraction of `memory` if that rounds to this byte.
-internal fn Rgba.remembering(self, memory: Hsv) -> Hsv {
+internal fn Rgba.remembering(self, memory: Hsva) -> Hsva {
   claim result.rgba() == self
   claim if memory.rgba().alpha == @alpha {
     result.opacity == memory.opacity
@@ -79,13 +79,13 @@ internal fn Rgba.remembering(self, memory: Hsv) -> Hsv {
 
   is_same = alpha_of(memory.opacity) == @alpha
   opacity = if is_same { memory.opacity } else { Int(@alpha) * levels_per_byte }
-  Hsv { ..@rgb().remembering(memory), opacity }
+  Hsva { ..@rgb().remembering(memory), opacity }
 }
 
 // The hue has changed only if no shade of it rounds to the new color. While it stays, so does the
 // saturation, if any value would do.
-pub spec fn keeps_what_fits(before: Hsv, after: Hsv) -> Bool {
-  every shade: Hsv {
+pub spec fn keeps_what_fits(before: Hsva, after: Hsva) -> Bool {
+  every shade: Hsva {
     if shade.hue == before.hue and shade.rgb() == after.rgb() {
       after.hue == before.hue
         and (shade.saturation != before.saturation or after.saturation == before.saturation)
@@ -93,14 +93,14 @@ pub spec fn keeps_what_fits(before: Hsv, after: Hsv) -> Bool {
   }
 }
 
-internal fn Rgba.hsv(self) -> Hsv {
+internal fn Rgba.hsva(self) -> Hsva {
   claim result.rgba() == self
 
-  Hsv { ..@rgb().hsv(), opacity: Int(@alpha) * levels_per_byte }
+  Hsva { ..@rgb().hsva(), opacity: Int(@alpha) * levels_per_byte }
 }
 
 // Returns exactly this color, opaque. A gray gets the hue of red.
-internal fn Rgb.hsv(self) -> Hsv {
+internal fn Rgb.hsva(self) -> Hsva {
   claim result.rgb() == self and result.opacity == full
   claim if @is_gray() { result.saturation == 0 }
   claim if @is_black() { result.value == 0 }
@@ -108,12 +108,12 @@ internal fn Rgb.hsv(self) -> Hsv {
   high = max(@red, max(@green, @blue))
   low = min(@red, min(@green, @blue))
   value = Int(high) * levels_per_byte
-  if high == low { return Hsv { hue: 0, saturation: 0, value, opacity: full } }
+  if high == low { return Hsva { hue: 0, saturation: 0, value, opacity: full } }
 
   red = fade_between(high, @red, low)
   green = fade_between(high, @green, low)
   blue = fade_between(high, @blue, low)
-  Hsv { hue: hue_of(red, green, blue), saturation: saturation_of(high, low), value, opacity: full }
+  Hsva { hue: hue_of(red, green, blue), saturation: saturation_of(high, low), value, opacity: full }
 }
 
 // The numbers from `least` to `most`. It's empty if they're the other way around.
@@ -129,29 +129,29 @@ fn Span.overlap(self, other: Span) -> Span {
 }
 
 // Whether a shade rounds to this color, and has this hue and one of these saturations.
-spec fn Rgb.fits(self, shade: Hsv, hue: Level, saturations: Span) -> Bool {
+spec fn Rgb.fits(self, shade: Hsva, hue: Level, saturations: Span) -> Bool {
   shade.rgb() == self and shade.hue == hue and saturations.has(shade.saturation)
 }
 
 // Makes the guess fit this color without turning its hue, if that can be done. Its value moves as
 // little as it can, and then so does its saturation.
-fn Rgb.nearest_shade(self, guess: Hsv, saturations: Span) -> Hsv? {
+fn Rgb.nearest_shade(self, guess: Hsva, saturations: Span) -> Hsva? {
   require guess.value == Int(max(@red, max(@green, @blue))) * levels_per_byte
 
   claim if result is some(shade) { @fits(shade, guess.hue, saturations) }
   claim if result is some(shade) { shade.opacity == guess.opacity }
   claim if result is none {
-    not any shade: Hsv { @fits(shade, guess.hue, saturations) }
+    not any shade: Hsva { @fits(shade, guess.hue, saturations) }
   }
 
   // The brightest channel is the value rounded, so a value that fits is within half a byte of it.
   for apart in 0..levels_per_byte / 2 + 1 {
-    invariant every shade: Hsv {
+    invariant every shade: Hsva {
       if @fits(shade, guess.hue, saturations) { (shade.value - guess.value).abs() >= apart }
     }
 
-    darker = Hsv { ..guess, value: max(guess.value - apart, 0) }
-    lighter = Hsv { ..guess, value: min(guess.value + apart, full) }
+    darker = Hsva { ..guess, value: max(guess.value - apart, 0) }
+    lighter = Hsva { ..guess, value: min(guess.value + apart, full) }
     found = @nearest_at_value(darker, saturations) else @nearest_at_value(lighter, saturations)
     if found is not none { return found }
   }
@@ -160,10 +160,10 @@ fn Rgb.nearest_shade(self, guess: Hsv, saturations: Span) -> Hsv? {
 }
 
 // The same, but only the saturation may move.
-fn Rgb.nearest_at_value(self, guess: Hsv, saturations: Span) -> Hsv? {
+fn Rgb.nearest_at_value(self, guess: Hsva, saturations: Span) -> Hsva? {
   claim if result is some(shade) { @fits(shade, guess.hue, saturations) }
   claim if result is none {
-    not any shade: Hsv {
+    not any shade: Hsva {
       shade.value == guess.value and @fits(shade, guess.hue, saturations)
     }
   }
@@ -174,7 +174,7 @@ fn Rgb.nearest_at_value(self, guess: Hsv, saturations: Span) -> Hsv? {
     .overlap(saturations_giving(@green, guess.value, fade(guess.hue, 2 * sixth)))
     .overlap(saturations_giving(@blue, guess.value, fade(guess.hue, 4 * sixth)))
   if fitting.least > fitting.most { return none }
-  Hsv { ..guess, saturation: guess.saturation.clamp(fitting.least, fitting.most) }
+  Hsva { ..guess, saturation: guess.saturation.clamp(fitting.least, fitting.most) }
 }
 
 // How much of a primary color a hue leaves out, from none of it to all of it.

@@ -1,7 +1,7 @@
 fn rgb(red: u8, green: u8, blue: u8) -> Rgb { Rgb { red, green, blue } }
 
-fn hsv(degrees: Int, saturation: Int, value: Int) -> Hsv {
-  Hsv {
+fn hsv(degrees: Int, saturation: Int, value: Int) -> Hsva {
+  Hsva {
     hue: degrees * full / 360,
     saturation: saturation * full / 100,
     value: value * full / 100,
@@ -23,14 +23,14 @@ test "well-known colors convert both ways" {
     (rgb(0, 0, 0), hsv(0, 0, 0)),
   )
 
-  expect color.hsv() == expected
+  expect color.hsva() == expected
   expect expected.rgb() == color
 }
 
 expect hsv(360, 100, 100).rgb() == rgb(255, 0, 0)
 
 // The textbook's formula, in floats from 0 to 255.
-fn textbook_rgb(color: Hsv) -> (F64, F64, F64) {
+fn textbook_rgb(color: Hsva) -> (F64, F64, F64) {
   sector = F64(color.hue) / F64(full) * 6.0
   value = F64(color.value) / F64(full) * 255.0
   chroma = value * F64(color.saturation) / F64(full)
@@ -48,7 +48,7 @@ fn textbook_rgb(color: Hsv) -> (F64, F64, F64) {
 
 test "each channel is the nearest byte to the textbook's" (saturation: Level, value: Level) {
   for hue in 0..=full by 75 {
-    color = Hsv { hue, saturation, value, opacity: full }
+    color = Hsva { hue, saturation, value, opacity: full }
     (red, green, blue) = textbook_rgb(color)
     expect F64(color.rgb().red).is_near(red, 0.500001)
     expect F64(color.rgb().green).is_near(green, 0.500001)
@@ -70,22 +70,22 @@ test "a color's hue and saturation are the nearest levels to the textbook's" (co
     4.0 + (red - green) / chroma
   }
 
-  expect F64(color.hsv().hue).is_near(sector * F64(sixth), 0.500001)
-  expect F64(color.hsv().saturation).is_near(chroma / high * F64(full), 0.500001)
+  expect F64(color.hsva().hue).is_near(sector * F64(sixth), 0.500001)
+  expect F64(color.hsva().saturation).is_near(chroma / high * F64(full), 0.500001)
 }
 
-test "a color comes back exactly, whatever is remembered" (color: Rgb, memory: Hsv) {
+test "a color comes back exactly, whatever is remembered" (color: Rgb, memory: Hsva) {
   expect color.remembering(memory).rgb() == color
   expect color.remembering(memory).opacity == memory.opacity
 }
 
 test "any shade of the remembered hue keeps it, and the saturation if that's the same" (
-  memory: Hsv,
+  memory: Hsva,
   saturation: Level,
 ) {
   for value in 0..=full by 97 {
-    expect Hsv { ..memory, saturation, value }.rgb().remembering(memory).hue == memory.hue
-    expect Hsv { ..memory, value }.rgb().remembering(memory).saturation == memory.saturation
+    expect Hsva { ..memory, saturation, value }.rgb().remembering(memory).hue == memory.hue
+    expect Hsva { ..memory, value }.rgb().remembering(memory).saturation == memory.saturation
   }
 }
 
@@ -95,10 +95,10 @@ test "gray keeps the hue, and black keeps the saturation too" {
 }
 
 test "a color too dark to tell hues apart keeps the remembered one" {
-  expect rgb(5, 4, 2).hsv().hue == hsv(40, 0, 0).hue
+  expect rgb(5, 4, 2).hsva().hue == hsv(40, 0, 0).hue
 
   remembered = rgb(5, 4, 2).remembering(hsv(37, 62, 80))
-  expect remembered == Hsv { ..hsv(37, 62, 0), value: 5 * levels_per_byte }
+  expect remembered == Hsva { ..hsv(37, 62, 0), value: 5 * levels_per_byte }
 }
 
 test "a color that the remembered hue doesn't fit gets its own" {

@@ -9,7 +9,7 @@ pub module
 must not panic
 
 import ./channels { brings_back, only_moves, remembers, remembers_opacity }
-import ./color as colors { Hsv }
+import ./color as colors { Hsva }
 import ./controls { is_snapped, stays_with }
 import ./fields { is_shown_by }
 import ./geometry
@@ -40,7 +40,7 @@ pub type RgbaStop = paint.RgbaStop
 //
 // Escape goes back to `undo`. That's `start` too, unless keys have gone from one of the shade
 // area's channels to the other, which moves `start` alone.
-type Gesture { start: Hsv, undo: Hsv, input: Input }
+type Gesture { start: Hsva, undo: Hsva, input: Input }
 type Input = dragging(Drag) | keys(Channel) | typing(Draft)
 
 // `grip` is where the pointer took hold of the marker, if it did.
@@ -52,9 +52,9 @@ type Draft { field: Field, text: Text }
 // `mine` is the last color that the user gave. The app's copies don't replace it, so one that
 // catches up with it can bring back what its bytes leave out.
 pub type Picker {
-  current: Hsv,
-  accepted: Hsv,
-  mine: Hsv? = none,
+  current: Hsva,
+  accepted: Hsva,
+  mine: Hsva? = none,
   gesture: Gesture?,
   pub readonly has_opacity: Bool,
 }
@@ -81,14 +81,14 @@ pub type Picker {
 pub fn Picker.new(color: Rgb) -> Picker {
   claim result.color() == color and result.previous() == color and not result.has_opacity
 
-  Picker { current: color.hsv(), accepted: color.hsv(), gesture: none, has_opacity: false }
+  Picker { current: color.hsva(), accepted: color.hsva(), gesture: none, has_opacity: false }
 }
 
 // Opens a picker that has opacity.
 pub fn Picker.with_opacity(color: Rgba) -> Picker {
   claim result.rgba() == color and result.previous_rgba() == color and result.has_opacity
 
-  Picker { current: color.hsv(), accepted: color.hsv(), gesture: none, has_opacity: true }
+  Picker { current: color.hsva(), accepted: color.hsva(), gesture: none, has_opacity: true }
 }
 
 // A picker without opacity ignores that channel's slider, keys and field.
@@ -298,7 +298,7 @@ fn Picker.drag(self) -> Drag? {
 }
 
 // A marker that's held moves as far as the pointer has, and doesn't jump to it.
-fn Drag.color_at(self, start: Hsv, point: Point, snap: Bool) -> Hsv {
+fn Drag.color_at(self, start: Hsva, point: Point, snap: Bool) -> Hsva {
   claim stays_with(@control, start, result)
   claim if @grip == point { result == start }
 
@@ -377,11 +377,11 @@ pub fn Picker.follow_rgba(edit self, color: Rgba) -> Bool {
 
 // A copy works from the user's color where it has the same bytes, and from the current one
 // elsewhere.
-fn Picker.memory_for(self, color: Rgba) -> Hsv {
+fn Picker.memory_for(self, color: Rgba) -> Hsva {
   mine = @mine else return @current
   shade = if mine.rgb() == color.rgb() { mine } else { @current }
   opacity = if mine.rgba().alpha == color.alpha { mine.opacity } else { @current.opacity }
-  Hsv { ..shade, opacity }
+  Hsva { ..shade, opacity }
 }
 
 // Keys
@@ -432,7 +432,7 @@ pub fn Picker.press(edit self, channel: Channel, key: SliderKey) {
 }
 
 // What Escape should give after this channel's key.
-fn Picker.undo_for_key(self, channel: Channel) -> Hsv {
+fn Picker.undo_for_key(self, channel: Channel) -> Hsva {
   gesture = @gesture else return @current
   is_steering = channel is :saturation | :value and gesture.input is :keys(:saturation | :value)
   if is_steering or gesture.field() == :number(channel) { gesture.undo } else { @current }
@@ -505,12 +505,12 @@ fn Picker.draft(self, field: Field) -> read Draft? {
 }
 
 // The color before this field's edit, whether that's under way or about to begin.
-fn Picker.start_of_edit(self, field: Field) -> Hsv {
+fn Picker.start_of_edit(self, field: Field) -> Hsva {
   if @gesture is some(gesture) and gesture.field() == field { gesture.start } else { @current }
 }
 
 // The color that the text stands for, or else the one from before the edit.
-fn Draft.color(self, start: Hsv, has_opacity: Bool) -> Hsv {
+fn Draft.color(self, start: Hsva, has_opacity: Bool) -> Hsva {
   match @field {
     :hex => match fields.read_color(@text, has_opacity) {
       :color(color) => color.remembering(start)
@@ -556,7 +556,7 @@ pub fn Picker.revert(edit self) {
 }
 
 // What a gesture may have made of the color that it began with.
-spec fn Gesture.allows(self, color: Hsv, has_opacity: Bool) -> Bool {
+spec fn Gesture.allows(self, color: Hsva, has_opacity: Bool) -> Bool {
   match @input {
     :dragging(drag) => stays_with(drag.control, @start, color) and @undo == @start
     :keys(channel) => only_moves(channel, @start, color)
@@ -578,11 +578,11 @@ spec fn Gesture.is_opaque(self) -> Bool {
 
 // The color is the one from before the edit, unless the text is valid, and then it has only moved
 // as far as it had to.
-spec fn Draft.allows(self, start: Hsv, color: Hsv, has_opacity: Bool) -> Bool {
+spec fn Draft.allows(self, start: Hsva, color: Hsva, has_opacity: Bool) -> Bool {
   (fields.status(@field, @text, has_opacity) == :valid or color == start) and match @field {
     :hex => remembers(start, color)
       and remembers_opacity(start, color)
-      and (color.opacity == start.opacity or color.opacity == color.rgba().hsv().opacity)
+      and (color.opacity == start.opacity or color.opacity == color.rgba().hsva().opacity)
     :number(channel) => only_moves(channel, start, color)
   }
 }

@@ -3,7 +3,7 @@
 part proofs/square
 
 import ./channels { Channel, is_on_step, only_moves }
-import ./color { Hsv, Level, Rgb, full }
+import ./color { Hsva, Level, Rgb, full }
 import ./geometry { Point, around, between, distance, fraction_along, turn_toward }
 import ./triangle as triangles { Corners, Mix }
 
@@ -37,7 +37,7 @@ pub data Layout { controls: List<Control>, marker_radius: Length }
 pub data Hit { control: Control, is_on_marker: Bool }
 
 // Markers come first, since they're drawn on top and may hang over an edge.
-pub fn hit(layout: Layout, color: Hsv, point: Point) -> Hit? {
+pub fn hit(layout: Layout, color: Hsva, point: Point) -> Hit? {
   spec controls = layout.controls
   spec is_in_reach = any control in controls {
     marker_distance(control, color, point) <= layout.marker_radius
@@ -75,7 +75,7 @@ pub fn hit(layout: Layout, color: Hsv, point: Point) -> Hit? {
   Hit { control, is_on_marker: false }
 }
 
-pub fn covers(control: Control, color: Hsv, point: Point) -> Bool {
+pub fn covers(control: Control, color: Hsva, point: Point) -> Bool {
   // The square reaches to its edges and no further, give or take rounding.
   claim if control is :square(square) and is_ordinary(square, point) {
     if result { is_within(square, point, 1e-6) } else { not is_within(square, point, -1e-6) }
@@ -96,7 +96,7 @@ pub fn covers(control: Control, color: Hsv, point: Point) -> Bool {
   }
 }
 
-pub fn marker(control: Control, color: Hsv) -> Point {
+pub fn marker(control: Control, color: Hsva) -> Point {
   match control {
     :slider(slider) =>
       between(slider.from, slider.to, fraction(channels.level(color, slider.channel)))
@@ -115,7 +115,7 @@ pub fn marker(control: Control, color: Hsv) -> Point {
 
 // Returns the color whose marker is as near to the point as this control allows. With `snap`, each
 // channel that it sets goes to the nearest step instead.
-pub fn pick(control: Control, color: Hsv, point: Point, snap: Bool = false) -> Hsv {
+pub fn pick(control: Control, color: Hsva, point: Point, snap: Bool = false) -> Hsva {
   claim stays_with(control, color, result)
   claim if snap { is_snapped(control, result) }
   claim if not snap and control is :square(square) and is_ordinary(square, point) {
@@ -131,7 +131,7 @@ pub fn pick(control: Control, color: Hsv, point: Point, snap: Bool = false) -> H
     :slider(slider) => channels.with_level(color, slider.channel, level_at(slider, point, snap))
     :square(square) => {
       (across, up) = square.fractions(point)
-      Hsv {
+      Hsva {
         ..color,
         saturation: level_for(:saturation, across, snap),
         value: level_for(:value, up, snap),
@@ -141,7 +141,7 @@ pub fn pick(control: Control, color: Hsv, point: Point, snap: Bool = false) -> H
       // The center has no direction, so it keeps the hue, or snaps from it.
       turn = turn_toward(ring.center, point)
       if turn is none and not snap { return color }
-      Hsv { ..color, hue: level_for(:hue, turn else fraction(color.hue), snap) % full }
+      Hsva { ..color, hue: level_for(:hue, turn else fraction(color.hue), snap) % full }
     }
     :triangle(triangle) => with_mix(color, corners(triangle, color).nearest_mix(point), snap)
   }
@@ -151,17 +151,17 @@ pub fn level_at(slider: Slider, point: Point, snap: Bool = false) -> Level {
   level_for(slider.channel, fraction_along(slider.from, slider.to, point), snap)
 }
 
-pub fn corners(triangle: Triangle, color: Hsv) -> Corners {
+pub fn corners(triangle: Triangle, color: Hsva) -> Corners {
   turn = if triangle.turns_with_hue { fraction(color.hue) } else { 0.0 }
   triangles.corners(triangle.center, triangle.radius, turn)
 }
 
 // Every saturation meets at the black corner, so the one from before is kept there.
-fn with_mix(color: Hsv, mix: Mix, snap: Bool) -> Hsv {
+fn with_mix(color: Hsva, mix: Mix, snap: Bool) -> Hsva {
   value = level_for(:value, mix.hue + mix.white, snap)
-  darkened = Hsv { ..color, value }
+  darkened = Hsva { ..color, value }
   if darkened.rgb().is_black() { return darkened }
-  Hsv { ..darkened, saturation: level_for(:saturation, mix.hue / (mix.hue + mix.white), snap) }
+  Hsva { ..darkened, saturation: level_for(:saturation, mix.hue / (mix.hue + mix.white), snap) }
 }
 
 // How far the point is from the left edge and from the bottom, as fractions of the sides.
@@ -199,12 +199,12 @@ fn nearest_step(channel: Channel, fraction: F64) -> Level {
   steps * step * channels.unit(channel)
 }
 
-spec fn marker_distance(control: Control, color: Hsv, point: Point) -> F64 {
+spec fn marker_distance(control: Control, color: Hsva, point: Point) -> F64 {
   distance(marker(control, color), point)
 }
 
 // A control has changed nothing but what it's for.
-pub spec fn stays_with(control: Control, before: Hsv, after: Hsv) -> Bool {
+pub spec fn stays_with(control: Control, before: Hsva, after: Hsva) -> Bool {
   match control {
     :slider(slider) => only_moves(slider.channel, before, after)
     :square(_) => after.hue == before.hue and after.opacity == before.opacity
@@ -217,7 +217,7 @@ pub spec fn stays_with(control: Control, before: Hsv, after: Hsv) -> Bool {
 }
 
 // Each channel that the control sets is on a step. The triangle's black corner sets no saturation.
-pub spec fn is_snapped(control: Control, color: Hsv) -> Bool {
+pub spec fn is_snapped(control: Control, color: Hsva) -> Bool {
   match control {
     :slider(slider) => is_on_step(color, slider.channel)
     :square(_) => is_on_step(color, :value) and is_on_step(color, :saturation)

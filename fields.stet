@@ -1,7 +1,7 @@
 // Reads and writes the text of the hexadecimal field and the number fields.
 import unicode
 import ./channels { Channel }
-import ./color { Hsv, Rgba }
+import ./color { Hsva, Rgba }
 import ./css
 
 pub type Field = hex | number(Channel)
@@ -143,7 +143,7 @@ pub spec fn stands_for(text: Str, color: Rgba, has_opacity: Bool) -> Bool {
 }
 
 // If a field's text stands for a color or a reading at all, it's exactly this color's.
-pub spec fn is_shown_by(field: Field, text: Str, color: Hsv, has_opacity: Bool) -> Bool {
+pub spec fn is_shown_by(field: Field, text: Str, color: Hsva, has_opacity: Bool) -> Bool {
   match field {
     :hex => every spelled: Rgba {
       if stands_for(text, spelled, has_opacity) { spelled == color.rgba() }
