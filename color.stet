@@ -21,6 +21,9 @@ pub data Rgba { red: u8, green: u8, blue: u8, alpha: u8 }
 // finer than its byte, and has no say in the rest.
 pub data Hsva { hue: Level, saturation: Level, value: Level, opacity: Level }
 
+// What's read from a color's text, whether that's hexadecimal or CSS.
+pub type ColorEntry = color(Rgba) | incomplete | invalid
+
 pub fn Rgb.with_alpha(self, alpha: u8) -> Rgba {
   Rgba { red: @red, green: @green, blue: @blue, alpha }
 }

@@ -1,10 +1,8 @@
 // Reads a color that's pasted from CSS, as "rgba(255, 136, 0, 0.3)" or "rgb(255 136 0 / 30%)".
-import ./color { Rgba }
-
-pub type CssEntry = color(Rgba) | incomplete | invalid
+import ./color { ColorEntry, Rgba }
 
 // What's inside the brackets isn't judged until they're closed.
-pub fn read(text: [u8]) -> CssEntry {
+pub fn read(text: [u8]) -> ColorEntry {
   claim if result is not :invalid { text.size > 0 and text[0] is 'r' | 'R' }
 
   (name, after_name) = text.cut('(')
@@ -22,16 +20,16 @@ pub fn read(text: [u8]) -> CssEntry {
 fn read_parts(inside: [u8]) -> Rgba? {
   (numbers, opacity) = inside.cut('/')
   match inside.split_n(',', 4) {
-    [red, green, blue] => read_color(red, green, blue, none)
-    [red, green, blue, last] => read_color(red, green, blue, last)
+    [red, green, blue] => read_channels(red, green, blue, none)
+    [red, green, blue, last] => read_channels(red, green, blue, last)
     else => {
       [red, green, blue] = numbers.words_n(3) else return none
-      read_color(red, green, blue, opacity)
+      read_channels(red, green, blue, opacity)
     }
   }
 }
 
-fn read_color(red: [u8], green: [u8], blue: [u8], opacity: [u8]?) -> Rgba? {
+fn read_channels(red: [u8], green: [u8], blue: [u8], opacity: [u8]?) -> Rgba? {
   alpha = if opacity is some(text) { try read_opacity(text.trim()) } else { u8(255) }
   Rgba { red: try read_byte(red), green: try read_byte(green), blue: try read_byte(blue), alpha }
 }

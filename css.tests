@@ -1,8 +1,8 @@
 const orange = Rgba { red: 255, green: 136, blue: 0, alpha: 255 }
 
-fn with_opacity(opacity: Str) -> CssEntry { read("rgba(255, 136, 0, {opacity})") }
+fn with_opacity(opacity: Str) -> ColorEntry { read("rgba(255, 136, 0, {opacity})") }
 
-fn orange_at(alpha: Int) -> CssEntry { :color(Rgba { ..orange, alpha: u8(alpha) }) }
+fn orange_at(alpha: Int) -> ColorEntry { :color(Rgba { ..orange, alpha: u8(alpha) }) }
 
 test "either name, in either case, takes commas or spaces, with an opacity or without" (
   color: Rgba,

@@ -1,7 +1,7 @@
 // Reads and writes the text of the hexadecimal field and the number fields.
 import unicode
 import ./channels { Channel }
-import ./color { Hsva, Rgba }
+import ./color { ColorEntry, Hsva, Rgba }
 import ./css
 
 pub type Field = hex | number(Channel)
@@ -9,7 +9,6 @@ pub type Field = hex | number(Channel)
 // Text is incomplete if more digits could finish it, or if it's CSS whose bracket isn't yet closed.
 pub type TextStatus = valid | incomplete | invalid
 
-pub type HexEntry = color(Rgba) | incomplete | invalid
 pub type NumberEntry = number(Int) | incomplete | invalid
 
 // Writes a color as "#rrggbb" if it's opaque, and otherwise as "#rrggbbaa".
@@ -33,7 +32,7 @@ pub fn number_text(number: Size) -> Text {
 pub fn hex_digits(text: Str) -> [u8] { unicode.trim(text).trim_prefix("#").bytes }
 
 // Reads the hexadecimal field. CSS counts as the six or eight digits that it stands for.
-pub fn read_color(text: Str, has_opacity: Bool) -> HexEntry {
+pub fn read_color(text: Str, has_opacity: Bool) -> ColorEntry {
   entry = read_hex(hex_digits(text), has_opacity)
   if entry != :invalid { return entry }
 
@@ -45,7 +44,7 @@ pub fn read_color(text: Str, has_opacity: Bool) -> HexEntry {
 }
 
 // Four or eight digits end with an opacity, and aren't a color to a picker that has none.
-fn read_hex(digits: [u8], has_opacity: Bool) -> HexEntry {
+fn read_hex(digits: [u8], has_opacity: Bool) -> ColorEntry {
   claim (result is :color(_)) == (are_hex(digits) and is_color_size(digits.size, has_opacity))
   claim if result is :color(color) { spells(digits, color) }
 

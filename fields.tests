@@ -2,7 +2,7 @@ import colors
 
 const orange = Rgba { red: 255, green: 136, blue: 0, alpha: 255 }
 
-fn read(text: Str, has_opacity: Bool = false) -> HexEntry { read_color(text, has_opacity) }
+fn read(text: Str, has_opacity: Bool = false) -> ColorEntry { read_color(text, has_opacity) }
 
 test "hexadecimal text may have either case, spaces around it and no #" {
   expect read(each("#ff8800", "FF8800", " #Ff8800\n", "\u{a0}ff8800")) == :color(orange)
