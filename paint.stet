@@ -11,8 +11,11 @@ pub data RgbaStop { offset: F64, color: Rgba }
 pub fn pure_hue(color: Hsva) -> Rgb { Hsva { ..color, saturation: full, value: full }.rgb() }
 
 pub fn gradient(color: Hsva, channel: Channel) -> List<Stop> {
-  if channel == :hue { return List.filled_by(7, i => stop(color, :hue, i * sixth)) }
-  [stop(color, channel, 0), stop(color, channel, full)]
+  stops(channel, at => Stop { offset: fraction(at), color: track_color(color, channel, at) })
+}
+
+pub fn gradient_rgba(color: Hsva, channel: Channel) -> List<RgbaStop> {
+  stops(channel, at => RgbaStop { offset: fraction(at), color: track_rgba(color, channel, at) })
 }
 
 pub fn color_at(control: Control, color: Hsva, point: Point) -> Rgb? {
@@ -25,25 +28,16 @@ pub fn color_at(control: Control, color: Hsva, point: Point) -> Rgb? {
   }
 }
 
-// Only the opacity's track is see-through. It runs from clear to opaque.
-pub fn gradient_rgba(color: Hsva, channel: Channel) -> List<RgbaStop> {
-  gradient(color, channel).map(end => {
-    is_clear = channel == :opacity and end.offset == 0.0
-    RgbaStop { offset: end.offset, color: end.color.with_alpha(if is_clear { 0 } else { 255 }) }
-  })
-}
-
 pub fn rgba_at(control: Control, color: Hsva, point: Point) -> Rgba? {
-  painted = try color_at(control, color, point)
-  if control is :slider(slider) and slider.channel == :opacity {
-    return painted.with_alpha(alpha_of(controls.level_at(slider, point)))
-  }
-
-  painted.with_alpha(255)
+  :slider(slider) = control else return color_at(control, color, point)?.with_alpha(255)
+  if not controls.covers(control, color, point) { return none }
+  track_rgba(color, slider.channel, controls.level_at(slider, point))
 }
 
-fn stop(color: Hsva, channel: Channel, level: Level) -> Stop {
-  Stop { offset: fraction(level), color: track_color(color, channel, level) }
+// The hue's track turns at each primary and secondary color, and the others blend from end to end.
+fn stops<T>(channel: Channel, stop_at: fn(Level) -> T) -> List<T> {
+  if channel == :hue { return List.filled_by(7, i => stop_at(i * sixth)) }
+  [stop_at(0), stop_at(full)]
 }
 
 // A track shows the color that it would pick, except that a hue track is always vivid. It would
@@ -51,4 +45,10 @@ fn stop(color: Hsva, channel: Channel, level: Level) -> Stop {
 fn track_color(color: Hsva, channel: Channel, level: Level) -> Rgb {
   if channel == :hue { return pure_hue(Hsva { ..color, hue: level }) }
   channels.rgb_at(color, channel, level)
+}
+
+// Only the opacity's track is see-through. It runs from clear to opaque.
+fn track_rgba(color: Hsva, channel: Channel, level: Level) -> Rgba {
+  alpha = if channel == :opacity { alpha_of(level) } else { 255 }
+  track_color(color, channel, level).with_alpha(alpha)
 }
