@@ -133,8 +133,8 @@ pub spec fn remembers_opacity(before: Hsva, after: Hsva) -> Bool {
   after.rgba().alpha != before.rgba().alpha or after.opacity == before.opacity
 }
 
-// Wherever a color has the bytes of `mine`, it's exactly `mine`. The opacity counts separately.
-pub spec fn brings_back(mine: Hsva, color: Hsva) -> Bool {
-  (color.rgb() != mine.rgb() or color == Hsva { ..mine, opacity: color.opacity })
-    and remembers_opacity(mine, color)
+// Wherever a color has the bytes of `given`, it's exactly `given`. The opacity counts separately.
+pub spec fn brings_back(given: Hsva, color: Hsva) -> Bool {
+  (color.rgb() != given.rgb() or color == Hsva { ..given, opacity: color.opacity })
+    and remembers_opacity(given, color)
 }

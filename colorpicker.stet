@@ -49,12 +49,12 @@ type Drag { control: Control, pointer: Int, grip: Point? }
 // What's in the field that's being typed in.
 type Draft { field: Field, text: Text }
 
-// `mine` is the last color that the user gave. The app's copies don't replace it, so one that
+// `user_color` is the last color that the user gave. The app's copies don't replace it, so one that
 // catches up with it can bring back what its bytes leave out.
 pub type Picker {
   current: Hsva,
   accepted: Hsva,
-  mine: Hsva? = none,
+  user_color: Hsva? = none,
   gesture: Gesture?,
   pub readonly has_opacity: Bool,
 }
@@ -65,16 +65,16 @@ pub type Picker {
   // Any color that doesn't come from a copy is the user's. Whenever the picker has that color's
   // bytes, it has the rest of it too.
   claim every pub method except [follow, follow_rgba] {
-    @mine == @current or (@mine == old @mine and @current == old @current)
+    @user_color == @current or (@user_color == old @user_color and @current == old @current)
   }
-  claim if @gesture is not none { @mine == @current }
-  claim if @mine is some(mine) { brings_back(mine, @current) }
+  claim if @gesture is not none { @user_color == @current }
+  claim if @user_color is some(given) { brings_back(given, @current) }
 
   // A picker without opacity is opaque, and so is any color that it could go back to.
   claim if not @has_opacity {
     @current.opacity == colors.full and @accepted.opacity == colors.full
   }
-  claim if not @has_opacity and @mine is some(mine) { mine.opacity == colors.full }
+  claim if not @has_opacity and @user_color is some(given) { given.opacity == colors.full }
   claim if not @has_opacity and @gesture is some(gesture) { gesture.is_opaque() }
 
 // Opens a picker without opacity on a color, which is also its previous color.
@@ -96,6 +96,19 @@ fn Picker.has_channel(self, channel: Channel) -> Bool { @has_opacity or channel 
 
 fn Picker.has_control(self, control: Control) -> Bool {
   control is not :slider(slider) or @has_channel(slider.channel)
+}
+
+// Every change of color comes through here, except the app's copies. `gesture` is the one that's
+// under way afterward, which the picker's claims need to change along with the color.
+inline fn Picker.set_by_user(edit self, color: Hsva, take gesture: Gesture?) {
+  proved require @has_opacity or color.opacity == colors.full
+  proved require if gesture is some(next) {
+    next.allows(color, @has_opacity) and (@has_opacity or next.is_opaque())
+  }
+
+  @current = color
+  @user_color = color
+  @gesture = gesture
 }
 
 // What to draw
@@ -231,9 +244,12 @@ pub fn Picker.pointer_down(
 
   hit = controls.hit(@usable(layout), @current, point) else return false
   drag = Drag { control: hit.control, pointer, grip: if hit.is_on_marker { point } else { none } }
-  @gesture = Gesture { start: @current, undo: @current, input: :dragging(drag) }
-  @current = drag.color_at(@current, point, snap)
-  @mine = @current
+  @set_by_user(drag.color_at(@current, point, snap), Gesture {
+    start: @current,
+    undo: @current,
+    input: :dragging(drag),
+  })
+
   true
 }
 
@@ -264,8 +280,9 @@ pub fn Picker.pointer_move(edit self, point: Point, pointer: Int = 0, snap: Bool
 
   gesture = @gesture else return
   if gesture.input is :dragging(drag) and drag.pointer == pointer and point.is_finite() {
-    @current = drag.color_at(gesture.start, point, snap)
-    @mine = @current
+    color = drag.color_at(gesture.start, point, snap)
+    same = @gesture.take()  // Copying it would cost as much as the rest of the move.
+    @set_by_user(color, gesture: same)
   }
 }
 
@@ -317,9 +334,7 @@ pub fn Picker.choose(edit self, color: Rgb) {
   claim @color() == color and remembers(old @current, @current)
   claim @current.opacity == old @current.opacity and @gesture is none
 
-  @gesture = none
-  @current = color.remembering(@current)
-  @mine = @current
+  @set_by_user(color.remembering(@current), gesture: none)
 }
 
 // Takes a swatch that has an opacity. A picker without opacity refuses one that isn't opaque, and
@@ -331,9 +346,7 @@ pub fn Picker.choose_rgba(edit self, color: Rgba) -> Bool {
 
   if not @has_opacity and color.alpha != 255 { return false }
 
-  @gesture = none
-  @current = color.remembering(@current)
-  @mine = @current
+  @set_by_user(color.remembering(@current), gesture: none)
   true
 }
 
@@ -341,8 +354,8 @@ pub fn Picker.choose_rgba(edit self, color: Rgba) -> Bool {
 // `choose`, it never interrupts a drag or an edit, since it may be their late echo. A copy of the
 // last color that the user gave brings back its hue, saturation and value.
 pub fn Picker.follow(edit self, color: Rgb) -> Bool {
-  claim result == (@color() == color) and @mine == old @mine
-  claim @mine?.rgb() == color or remembers(old @current, @current)
+  claim result == (@color() == color) and @user_color == old @user_color
+  claim @user_color?.rgb() == color or remembers(old @current, @current)
   claim @current.opacity == old @current.opacity
   claim if old @gesture is not none or color == (old self).color() {
     identical(self, old self)
@@ -358,8 +371,8 @@ pub fn Picker.follow(edit self, color: Rgb) -> Bool {
 pub fn Picker.follow_rgba(edit self, color: Rgba) -> Bool {
   spec is_refused = old @gesture is not none or (not old @has_opacity and color.alpha != 255)
 
-  claim result == (@rgba() == color) and @mine == old @mine
-  claim @mine?.rgb() == color.rgb() or remembers(old @current, @current)
+  claim result == (@rgba() == color) and @user_color == old @user_color
+  claim @user_color?.rgb() == color.rgb() or remembers(old @current, @current)
   claim remembers_opacity(old @current, @current)
   claim if is_refused or color == (old self).rgba() {
     identical(self, old self)
@@ -378,9 +391,9 @@ pub fn Picker.follow_rgba(edit self, color: Rgba) -> Bool {
 // A copy works from the user's color where it has the same bytes, and from the current one
 // elsewhere.
 fn Picker.memory_for(self, color: Rgba) -> Hsva {
-  mine = @mine else return @current
-  shade = if mine.rgb() == color.rgb() { mine } else { @current }
-  opacity = if mine.rgba().alpha == color.alpha { mine.opacity } else { @current.opacity }
+  given = @user_color else return @current
+  shade = if given.rgb() == color.rgb() { given } else { @current }
+  opacity = if given.rgba().alpha == color.alpha { given.opacity } else { @current.opacity }
   Hsva { ..shade, opacity }
 }
 
@@ -426,9 +439,11 @@ pub fn Picker.press(edit self, channel: Channel, key: SliderKey) {
   start = @start_of_edit(:number(channel))
   undo = @undo_for_key(channel)
   level = channels.after_key(channels.level(@current, channel), channel, key)
-  @current = channels.with_level(start, channel, level)
-  @mine = @current
-  @gesture = Gesture { start, undo, input: :keys(channel) }
+  @set_by_user(channels.with_level(start, channel, level), Gesture {
+    start,
+    undo,
+    input: :keys(channel),
+  })
 }
 
 // What Escape should give after this channel's key.
@@ -472,9 +487,7 @@ pub fn Picker.type_text(edit self, field: Field, text: Str) {
   start = @start_of_edit(field)
   undo = @gesture?.undo else @current
   draft = Draft { field, text }
-  @current = draft.color(start, @has_opacity)
-  @mine = @current
-  @gesture = Gesture { start, undo, input: :typing(draft) }
+  @set_by_user(draft.color(start, @has_opacity), Gesture { start, undo, input: :typing(draft) })
 }
 
 // Ends a field's edit, as Enter or a loss of focus should, so that it shows the color again. It
@@ -532,9 +545,8 @@ pub fn Picker.cancel(edit self) -> Bool {
   claim @current == if old @gesture is some(gesture) { gesture.undo } else { old @current }
   claim @gesture is none
 
-  gesture = @gesture.take() else return false
-  @current = gesture.undo
-  @mine = @current
+  gesture = @gesture else return false
+  @set_by_user(gesture.undo, gesture: none)
   true
 }
 
@@ -550,9 +562,7 @@ pub fn Picker.accept(edit self) {
 pub fn Picker.revert(edit self) {
   claim @current == @accepted and @gesture is none
 
-  @gesture = none
-  @current = @accepted
-  @mine = @current
+  @set_by_user(@accepted, gesture: none)
 }
 
 // What a gesture may have made of the color that it began with.
@@ -615,11 +625,12 @@ internal spec fn Picker.is_in_drag_of(self, other: Picker, pointer: Int) -> Bool
   identical(@gesture, other.gesture)
     and @accepted == other.accepted
     and @has_opacity == other.has_opacity
-    and (@drag()?.pointer == pointer or (@current == other.current and @mine == other.mine))
+    and (@drag()?.pointer == pointer
+      or (@current == other.current and @user_color == other.user_color))
 }
 
 // And it has exactly the color of `other`, with the hue, saturation and fractions that it hides.
 internal spec fn Picker.has_color_of(self, other: Picker) -> Bool { @current == other.current }
 
 // And the last color that the user gave is that of `other`.
-internal spec fn Picker.was_given(self, other: Picker) -> Bool { @mine == other.current }
+internal spec fn Picker.was_given(self, other: Picker) -> Bool { @user_color == other.current }
