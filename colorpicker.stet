@@ -36,10 +36,8 @@ pub type RgbaStop = paint.RgbaStop
 
 // One use of one control: a drag, or an edit, which is all the typing in one field together with
 // its channel's keys. Each of its events works from `start` and not from the event before, so a
-// color that it only passes through leaves no trace. `input` is the latest kind of event.
-//
-// Escape goes back to `undo`. That's `start` too, unless keys have gone from one of the shade
-// area's channels to the other, which moves `start` alone.
+// color that it only passes through leaves no trace. Escape goes back to `undo`, and `input` is the
+// latest kind of event. `gesture_for` says when one gesture ends and the next begins.
 type Gesture { start: Hsva, undo: Hsva, input: Input }
 type Input = dragging(Drag) | keys(Channel) | typing(Draft)
 
@@ -97,6 +95,33 @@ fn Picker.has_channel(self, channel: Channel) -> Bool { @has_opacity or channel 
 fn Picker.has_control(self, control: Control) -> Bool {
   control is not :slider(slider) or @has_channel(slider.channel)
 }
+
+// The gesture that this input is part of. An edit goes on through one field's typing and its
+// channel's keys. When keys switch between the shade area's two channels, it goes on for Escape
+// alone. Anything else begins a new gesture, from the current color.
+fn Picker.gesture_for(self, take input: Input) -> Gesture {
+  var start = @current, undo = @current
+  if @gesture is some(last) {
+    if input.field() is some(field) and last.input.field() == field {
+      (start, undo) = (last.start, last.undo)
+    } else if input.steers_shade() and last.input.steers_shade() {
+      undo = last.undo
+    }
+  }
+
+  Gesture { start, undo, input }
+}
+
+// The one field that can end this input's gesture or send it text. A drag has none.
+fn Input.field(self) -> Field? {
+  match self {
+    :dragging(_) => none
+    :keys(channel) => :number(channel)
+    :typing(draft) => draft.field
+  }
+}
+
+fn Input.steers_shade(self) -> Bool { self is :keys(:saturation | :value) }
 
 // Every change of color comes through here, except the app's copies. `gesture` is the one that's
 // under way afterward, which the picker's claims need to change along with the color.
@@ -244,12 +269,7 @@ pub fn Picker.pointer_down(
 
   hit = controls.hit(@usable(layout), @current, point) else return false
   drag = Drag { control: hit.control, pointer, grip: if hit.is_on_marker { point } else { none } }
-  @set_by_user(drag.color_at(@current, point, snap), Gesture {
-    start: @current,
-    undo: @current,
-    input: :dragging(drag),
-  })
-
+  @set_by_user(drag.color_at(@current, point, snap), @gesture_for(:dragging(drag)))
   true
 }
 
@@ -436,21 +456,9 @@ pub fn Picker.press(edit self, channel: Channel, key: SliderKey) {
 
   if not @has_channel(channel) { return }
 
-  start = @start_of_edit(:number(channel))
-  undo = @undo_for_key(channel)
   level = channels.after_key(channels.level(@current, channel), channel, key)
-  @set_by_user(channels.with_level(start, channel, level), Gesture {
-    start,
-    undo,
-    input: :keys(channel),
-  })
-}
-
-// What Escape should give after this channel's key.
-fn Picker.undo_for_key(self, channel: Channel) -> Hsva {
-  gesture = @gesture else return @current
-  is_steering = channel is :saturation | :value and gesture.input is :keys(:saturation | :value)
-  if is_steering or gesture.field() == :number(channel) { gesture.undo } else { @current }
+  gesture = @gesture_for(:keys(channel))
+  @set_by_user(channels.with_level(gesture.start, channel, level), gesture)
 }
 
 // Text
@@ -481,13 +489,11 @@ pub fn Picker.type_text(edit self, field: Field, text: Str) {
   }
 
   if field is :number(channel) and not @has_channel(channel) { return }
-  if @gesture is some(gesture) and gesture.field() != field { return }
+  if @gesture is some(gesture) and gesture.input.field() != field { return }
   if text == @text(field) { return }
 
-  start = @start_of_edit(field)
-  undo = @gesture?.undo else @current
-  draft = Draft { field, text }
-  @set_by_user(draft.color(start, @has_opacity), Gesture { start, undo, input: :typing(draft) })
+  gesture = @gesture_for(:typing(Draft { field, text }))
+  @set_by_user(typed_color(field, text, gesture.start, @has_opacity), gesture)
 }
 
 // Ends a field's edit, as Enter or a loss of focus should, so that it shows the color again. It
@@ -500,16 +506,7 @@ pub fn Picker.leave(edit self, field: Field) {
   claim @draft(field) is none and identical(@drag(), (old self).drag())
   claim if was_typing or was_keying { @gesture is none } else { identical(self, old self) }
 
-  if @gesture?.field() == field { @gesture = none }
-}
-
-// The one field that can end this gesture or send it text. A drag has none.
-fn Gesture.field(self) -> Field? {
-  match @input {
-    :dragging(_) => none
-    :keys(channel) => :number(channel)
-    :typing(draft) => draft.field
-  }
+  if @gesture?.input.field() == field { @gesture = none }
 }
 
 fn Picker.draft(self, field: Field) -> read Draft? {
@@ -517,19 +514,14 @@ fn Picker.draft(self, field: Field) -> read Draft? {
   if gesture.input is :typing(draft) and draft.field == field { draft } else { none }
 }
 
-// The color before this field's edit, whether that's under way or about to begin.
-fn Picker.start_of_edit(self, field: Field) -> Hsva {
-  if @gesture is some(gesture) and gesture.field() == field { gesture.start } else { @current }
-}
-
 // The color that the text stands for, or else the one from before the edit.
-fn Draft.color(self, start: Hsva, has_opacity: Bool) -> Hsva {
-  match @field {
-    :hex => match fields.read_color(@text, has_opacity) {
+fn typed_color(field: Field, text: Str, start: Hsva, has_opacity: Bool) -> Hsva {
+  match field {
+    :hex => match fields.read_color(text, has_opacity) {
       :color(color) => color.remembering(start)
       :incomplete | :invalid => start
     }
-    :number(channel) => match fields.read_number(@text, channel) {
+    :number(channel) => match fields.read_number(text, channel) {
       :number(number) => channels.with_level(start, channel, number * channels.unit(channel))
       :incomplete | :invalid => start
     }
@@ -565,6 +557,17 @@ pub fn Picker.revert(edit self) {
   @set_by_user(@accepted, gesture: none)
 }
 
+// Terms for the claims
+
+// The color before this field's edit, whether that's under way or about to begin.
+spec fn Picker.start_of_edit(self, field: Field) -> Hsva {
+  if @gesture is some(gesture) and gesture.input.field() == field {
+    gesture.start
+  } else {
+    @current
+  }
+}
+
 // What a gesture may have made of the color that it began with.
 spec fn Gesture.allows(self, color: Hsva, has_opacity: Bool) -> Bool {
   match @input {
@@ -573,7 +576,7 @@ spec fn Gesture.allows(self, color: Hsva, has_opacity: Bool) -> Bool {
       and color == channels.with_level(@start, channel, channels.level(color, channel))
     :typing(draft) => is_shown_by(draft.field, draft.text, color, has_opacity)
       and draft.allows(@start, color, has_opacity)
-      and color == draft.color(@start, has_opacity)
+      and color == typed_color(draft.field, draft.text, @start, has_opacity)
   }
 }
 
@@ -614,7 +617,7 @@ internal spec fn Picker.keyed(self) -> Channel? {
 // For the laws in proved.stet: an edit of this field is under way, and works from the color of
 // `first`.
 internal spec fn Picker.is_editing_from(self, first: Picker, field: Field) -> Bool {
-  @gesture is some(gesture) and gesture.field() == field and gesture.start == first.current
+  @gesture is some(gesture) and gesture.input.field() == field and gesture.start == first.current
 }
 
 // And Escape would go back to the color of `first`.
