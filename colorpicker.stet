@@ -143,7 +143,7 @@ pub fn Picker.color(self) -> Rgb { @current.rgb() }
 // The color that the picker opened with, or that was last accepted.
 pub fn Picker.previous(self) -> Rgb { @accepted.rgb() }
 
-// The same two colors, with their opacity.
+// The current color, with its opacity.
 pub fn Picker.rgba(self) -> Rgba {
   claim @has_opacity or result.alpha == 255
 
@@ -590,15 +590,18 @@ spec fn Gesture.is_opaque(self) -> Bool {
 }
 
 // The color is the one from before the edit, unless the text is valid, and then it has only moved
-// as far as it had to.
+// as far as it had to. A color's text gives the opacity only as a byte, so one that has moved has
+// no fraction. That's why more text with the same byte can't move it again.
 spec fn Draft.allows(self, start: Hsva, color: Hsva, has_opacity: Bool) -> Bool {
   (fields.status(@field, @text, has_opacity) == :valid or color == start) and match @field {
     :hex => remembers(start, color)
       and remembers_opacity(start, color)
-      and (color.opacity == start.opacity or color.opacity == color.rgba().hsva().opacity)
+      and (color.opacity == start.opacity or is_whole_byte(color.opacity))
     :number(channel) => only_moves(channel, start, color)
   }
 }
+
+spec fn is_whole_byte(level: colors.Level) -> Bool { level * 255 % colors.full == 0 }
 
 // The picker has this field, and no control is in use, unless it's this field or its channel's
 // keys.
@@ -614,16 +617,15 @@ internal spec fn Picker.keyed(self) -> Channel? {
   if @gesture?.input is some(:keys(channel)) { channel } else { none }
 }
 
-// For the laws in proved.stet: an edit of this field is under way, and works from the color of
-// `first`.
+// An edit of this field is under way, and works from the color of `first`.
 internal spec fn Picker.is_editing_from(self, first: Picker, field: Field) -> Bool {
   @gesture is some(gesture) and gesture.input.field() == field and gesture.start == first.current
 }
 
-// And Escape would go back to the color of `first`.
+// Escape would go back to the color of `first`.
 internal spec fn Picker.cancels_to(self, first: Picker) -> Bool { @gesture?.undo == first.current }
 
-// And this pointer's drag is the same one as in `other`, though it may have reached another color.
+// The two pickers are the same, except that this pointer's drag may have reached another color.
 internal spec fn Picker.is_in_drag_of(self, other: Picker, pointer: Int) -> Bool {
   identical(@gesture, other.gesture)
     and @accepted == other.accepted
@@ -632,8 +634,9 @@ internal spec fn Picker.is_in_drag_of(self, other: Picker, pointer: Int) -> Bool
       or (@current == other.current and @user_color == other.user_color))
 }
 
-// And it has exactly the color of `other`, with the hue, saturation and fractions that it hides.
+// The picker has exactly the color of `other`, with the hue, saturation and fractions that it
+// hides.
 internal spec fn Picker.has_color_of(self, other: Picker) -> Bool { @current == other.current }
 
-// And the last color that the user gave is that of `other`.
+// The last color that the user gave is that of `other`.
 internal spec fn Picker.was_given(self, other: Picker) -> Bool { @user_color == other.current }
