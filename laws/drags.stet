@@ -1,0 +1,121 @@
+// Laws about drags.
+part of proved
+
+// However a drag wanders, it stays with its control, and is as it began once the pointer is back.
+pub fn drag_and_return(edit picker: Picker, layout: Layout, start: Touch, path: [Touch]) -> Bool {
+  claim result
+
+  if not picker.pointer_down(layout, start.point, snap: start.snap) { return true }
+  before = (picker.color(), picker.reading(:hue), picker.reading(:saturation))
+  for move in path { picker.pointer_move(move.point, snap: move.snap) }
+
+  picker.pointer_move(start.point, snap: start.snap)
+  before == (picker.color(), picker.reading(:hue), picker.reading(:saturation))
+}
+
+// No drag that begins in the shade area turns the hue, even if it crosses the ring.
+pub fn drag_in_shade(edit picker: Picker, layout: Layout, start: Touch, path: [Touch]) -> Bool {
+  claim result
+
+  hue = picker.reading(:hue)
+  if not picker.pointer_down(layout, start.point, snap: start.snap) { return true }
+  if picker.dragged() is not some(:square(_) | :triangle(_)) { return true }
+  for move in path { picker.pointer_move(move.point, snap: move.snap) }
+
+  picker.reading(:hue) == hue
+}
+
+// Wherever a drag on the square has been, a move that doesn't snap puts the marker at the square's
+// nearest point. A marker that the press took hold of keeps its offset from the pointer.
+pub fn drag_in_square(
+  edit picker: Picker,
+  layout: Layout,
+  start: Touch,
+  path: [Touch],
+  end: Point,
+) -> Square? {
+  claim if result is some(square) and end.is_finite() {
+    first = (old picker).marker(:square(square))
+    last = picker.marker(:square(square))
+    aim = Point { x: first.x + (end.x - start.point.x), y: first.y + (end.y - start.point.y) }
+    if not (distance(first, start.point) <= layout.marker_radius) {
+      not is_ordinary(square, end) or rests_nearest(square, end, last)
+    } else if end == start.point {
+      identical(last, first)
+    } else {
+      not is_ordinary(square, aim) or rests_nearest(square, aim, last)
+    }
+  }
+
+  if not picker.pointer_down(layout, start.point, snap: start.snap) { return none }
+  :square(square) = try picker.dragged() else return none
+  for move in path { picker.pointer_move(move.point, snap: move.snap) }
+
+  picker.pointer_move(end)
+  square
+}
+
+// After a move that doesn't snap, the picker is just as if the drag had gone straight there, and
+// had never snapped.
+pub fn snap_and_stop(
+  edit picker: Picker,
+  layout: Layout,
+  start: Touch,
+  path: [Touch],
+  end: Point,
+) -> ProofOnly<Bool> {
+  claim if end.is_finite() { result }
+
+  var plain = copy picker
+  _ = plain.pointer_down(layout, start.point)
+  plain.pointer_move(end)
+
+  _ = picker.pointer_down(layout, start.point, snap: start.snap)
+  for move in path {
+    invariant picker.is_in_drag_of(plain, 0)
+
+    picker.pointer_move(move.point, snap: move.snap)
+  }
+
+  picker.pointer_move(end)
+  proof_only(identical(picker, plain))
+}
+
+// A drag on the opacity changes nothing else, and no other drag changes the opacity.
+pub fn drag_one_control(edit picker: Picker, layout: Layout, start: Touch, path: [Touch]) -> Bool {
+  claim result
+
+  before = look(picker)
+  if not picker.pointer_down(layout, start.point, snap: start.snap) { return true }
+  is_opacity = picker.dragged() is some(:slider(slider)) and slider.channel == :opacity
+  for move in path { picker.pointer_move(move.point, snap: move.snap) }
+
+  look(picker).keeps_apart(before, is_opacity)
+}
+
+// Only its own finger moves or ends a drag.
+pub fn drag_and_be_distracted(
+  edit picker: Picker,
+  layout: Layout,
+  start: Touch,
+  finger: Int,
+  distractions: [Distraction],
+) -> ProofOnly<Bool> {
+  claim result
+
+  if not picker.pointer_down(layout, start.point, finger, start.snap) { return proof_only(true) }
+  spec pressed = picker
+  for distraction in distractions {
+    if distraction is :press(_, pointer)
+          | :move(_, pointer)
+          | :release(pointer)
+          | :cancel_pointer(pointer)
+        and pointer == finger {
+      continue
+    }
+
+    _ = distract(edit picker, layout, distraction)
+  }
+
+  proof_only(identical(picker, pressed))
+}

@@ -1,0 +1,139 @@
+// Laws about typing, and about edits, which mix it with keys. Text is ignored while another control
+// is in use, so most of these require that the picker listens to the field.
+part of proved
+
+// Text in the opacity's field changes nothing else, and no other channel's changes the opacity.
+pub fn type_one_number(edit picker: Picker, channel: Channel, text: Str) -> Bool {
+  claim result
+
+  before = look(picker)
+  picker.type_text(:number(channel), text)
+  look(picker).keeps_apart(before, channel == :opacity)
+}
+
+// A color that's typed a character at a time is reported exactly. If it's a gray, it has the hue
+// from before the typing, whatever its first three, four or six digits stood for.
+pub fn type_slowly(edit picker: Picker, text: Str, color: Rgba) -> Bool {
+  proved require picker.listens_to(:hex)
+
+  spec digits = text.trim_prefix("#").bytes
+  spec is_color = fields.spells(digits, color) and (old picker.has_opacity or digits.size is 3 | 6)
+
+  claim if is_color { picker.rgba() == color }
+  claim result
+
+  picker.leave(:hex)
+  first = copy picker
+  for size in 0..text.size {
+    invariant picker.listens_to(:hex) and picker.has_opacity == first.has_opacity
+    invariant identical(picker, first) or picker.is_editing_from(first, :hex)
+
+    picker.type_text(:hex, text.first_bytes(size))
+  }
+
+  // The last character completes a color, which `type_text` reports exactly.
+  prove if is_color { fields.stands_for(text, color, picker.has_opacity) }
+  picker.type_text(:hex, text)
+  look(picker).remembers(look(first))
+}
+
+// A typed color is reported exactly, and stays so whichever controls are visited next.
+pub fn type_and_visit(edit picker: Picker, text: Str, color: Rgba, visits: [Visit]) {
+  proved require picker.listens_to(:hex)
+
+  claim if fields.stands_for(text, color, picker.has_opacity) { picker.rgba() == color }
+
+  picker.type_text(:hex, text)
+  for visit in visits {
+    match visit {
+      :leave(field) => picker.leave(field)
+      :echo(field) => picker.type_text(field, picker.text(field))
+      :follow => _ = picker.follow(picker.color())
+      :follow_rgba => _ = picker.follow_rgba(picker.rgba())
+      :release(pointer) => picker.pointer_up(pointer)
+      :accept => picker.accept()
+    }
+  }
+}
+
+// Half-typed text lasts until its own field is left or changed, or a press lands on a control.
+pub fn type_and_be_distracted(
+  edit picker: Picker,
+  layout: Layout,
+  field: Field,
+  text: Str,
+  distractions: [Distraction],
+) -> Bool {
+  proved require picker.listens_to(field)
+
+  claim result
+
+  if text == picker.text(field) { return true }
+  picker.type_text(field, text)
+  color = picker.rgba()
+  spec typed = picker
+  for distraction in distractions {
+    invariant identical(picker, typed)
+
+    if distraction is :leave(target) | :text(target, _) and target == field { return true }
+    if distract(edit picker, layout, distraction) { return true }
+  }
+
+  picker.text(field) == text and picker.rgba() == color
+}
+
+// However typing and keys are mixed in one field, the color works from the one before the edit.
+// Escape undoes all of it.
+pub fn edit_and_cancel(edit picker: Picker, field: Field, strokes: [Stroke]) -> Bool {
+  proved require picker.listens_to(field)
+
+  claim result
+
+  picker.leave(field)
+  first = copy picker
+  var has_begun = false
+  for stroke in strokes {
+    invariant if has_begun {
+      picker.is_editing_from(first, field) and picker.cancels_to(first)
+    } else {
+      identical(picker, first)
+    }
+
+    if strike(edit picker, field, stroke) { has_begun = true }
+    if picker.text_status(field) != :valid and look(picker) != look(first) { return false }
+
+    is_rgb = field is not :number(channel) or channel.is_rgb
+    if is_rgb and not look(picker).remembers(look(first)) { return false }
+  }
+
+  not has_begun or (picker.cancel() and look(picker) == look(first))
+}
+
+// Whatever came earlier in an edit, text gives the color that it would have given at once. A number
+// that the field already shows, at first or after a key, is left out, since it's ignored.
+pub fn edit_and_type(
+  edit picker: Picker,
+  field: Field,
+  earlier: [Stroke],
+  text: Str,
+) -> ProofOnly<Bool> {
+  proved require picker.listens_to(field)
+
+  claim result
+
+  picker.leave(field)
+  first = copy picker
+  if field != :hex and text == first.text(field) { return proof_only(true) }
+
+  var direct = copy picker
+  direct.type_text(field, text)
+  for stroke in earlier {
+    invariant identical(picker, first) or picker.is_editing_from(first, field)
+
+    _ = strike(edit picker, field, stroke)
+  }
+
+  spec is_ignored = picker.keyed() is not none and text == picker.text(field)
+  picker.type_text(field, text)
+  proof_only(is_ignored or picker.has_color_of(direct))
+}
