@@ -617,9 +617,12 @@ internal spec fn Picker.keyed(self) -> Channel? {
   if @gesture?.input is some(:keys(channel)) { channel } else { none }
 }
 
+// An edit of this field is under way.
+internal spec fn Picker.is_editing(self, field: Field) -> Bool { @gesture?.input.field() == field }
+
 // An edit of this field is under way, and works from the color of `first`.
 internal spec fn Picker.is_editing_from(self, first: Picker, field: Field) -> Bool {
-  @gesture is some(gesture) and gesture.input.field() == field and gesture.start == first.current
+  @is_editing(field) and @gesture?.start == first.current
 }
 
 // Escape would go back to the color of `first`.

@@ -7,8 +7,7 @@ pub fn drag_and_return(edit picker: Picker, layout: Layout, start: Touch, path: 
 
   if not picker.pointer_down(layout, start.point, snap: start.snap) { return true }
   before = (picker.color(), picker.reading(:hue), picker.reading(:saturation))
-  for move in path { picker.pointer_move(move.point, snap: move.snap) }
-
+  wander(edit picker, path)
   picker.pointer_move(start.point, snap: start.snap)
   before == (picker.color(), picker.reading(:hue), picker.reading(:saturation))
 }
@@ -20,8 +19,7 @@ pub fn drag_in_shade(edit picker: Picker, layout: Layout, start: Touch, path: [T
   hue = picker.reading(:hue)
   if not picker.pointer_down(layout, start.point, snap: start.snap) { return true }
   if picker.dragged() is not some(:square(_) | :triangle(_)) { return true }
-  for move in path { picker.pointer_move(move.point, snap: move.snap) }
-
+  wander(edit picker, path)
   picker.reading(:hue) == hue
 }
 
@@ -49,8 +47,7 @@ pub fn drag_in_square(
 
   if not picker.pointer_down(layout, start.point, snap: start.snap) { return none }
   :square(square) = try picker.dragged() else return none
-  for move in path { picker.pointer_move(move.point, snap: move.snap) }
-
+  wander(edit picker, path)
   picker.pointer_move(end)
   square
 }
@@ -71,12 +68,7 @@ pub fn snap_and_stop(
   plain.pointer_move(end)
 
   _ = picker.pointer_down(layout, start.point, snap: start.snap)
-  for move in path {
-    invariant picker.is_in_drag_of(plain, 0)
-
-    picker.pointer_move(move.point, snap: move.snap)
-  }
-
+  wander(edit picker, path)
   picker.pointer_move(end)
   proof_only(identical(picker, plain))
 }
@@ -88,8 +80,7 @@ pub fn drag_one_control(edit picker: Picker, layout: Layout, start: Touch, path:
   before = look(picker)
   if not picker.pointer_down(layout, start.point, snap: start.snap) { return true }
   is_opacity = picker.dragged() is some(:slider(slider)) and slider.channel == :opacity
-  for move in path { picker.pointer_move(move.point, snap: move.snap) }
-
+  wander(edit picker, path)
   look(picker).keeps_apart(before, is_opacity)
 }
 
@@ -99,22 +90,16 @@ pub fn drag_and_be_distracted(
   layout: Layout,
   start: Touch,
   finger: Int,
-  distractions: [Distraction],
+  events: [Event],
 ) -> ProofOnly<Bool> {
   claim result
 
   if not picker.pointer_down(layout, start.point, finger, start.snap) { return proof_only(true) }
   spec pressed = picker
-  for distraction in distractions {
-    if distraction is :press(_, pointer)
-          | :move(_, pointer)
-          | :release(pointer)
-          | :cancel_pointer(pointer)
-        and pointer == finger {
-      continue
-    }
+  for event in events {
+    invariant identical(picker, pressed)
 
-    _ = distract(edit picker, layout, distraction)
+    if event.is_distraction() and not event.is_by(finger) { _ = play(edit picker, event) }
   }
 
   proof_only(identical(picker, pressed))

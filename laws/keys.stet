@@ -87,13 +87,12 @@ pub fn press_and_cancel(edit picker: Picker, channel: Channel, keys: [SliderKey]
   picker.cancel() and look(picker) == look(first)
 }
 
-// So does a run of keys.
+// A run of keys lasts until its channel's field is left or changed, or a press lands on a control.
 pub fn press_and_be_distracted(
   edit picker: Picker,
-  layout: Layout,
   channel: Channel,
   key: SliderKey,
-  distractions: [Distraction],
+  events: [Event],
 ) -> ProofOnly<Bool> {
   proved require picker.has_opacity or channel != :opacity
 
@@ -101,13 +100,6 @@ pub fn press_and_be_distracted(
 
   picker.press(channel, key)
   spec pressed = picker
-  for distraction in distractions {
-    if distraction is :leave(target) | :text(target, _) and target == :number(channel) {
-      return proof_only(true)
-    }
-
-    if distract(edit picker, layout, distraction) { return proof_only(true) }
-  }
-
+  if not distract_from(edit picker, :number(channel), events) { return proof_only(true) }
   proof_only(identical(picker, pressed))
 }

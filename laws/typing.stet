@@ -38,31 +38,26 @@ pub fn type_slowly(edit picker: Picker, text: Str, color: Rgba) -> Bool {
 }
 
 // A typed color is reported exactly, and stays so whichever controls are visited next.
-pub fn type_and_visit(edit picker: Picker, text: Str, color: Rgba, visits: [Visit]) {
+pub fn type_and_visit(edit picker: Picker, text: Str, color: Rgba, events: [Event]) {
   proved require picker.listens_to(:hex)
 
   claim if fields.stands_for(text, color, picker.has_opacity) { picker.rgba() == color }
 
   picker.type_text(:hex, text)
-  for visit in visits {
-    match visit {
-      :leave(field) => picker.leave(field)
-      :echo(field) => picker.type_text(field, picker.text(field))
-      :follow => _ = picker.follow(picker.color())
-      :follow_rgba => _ = picker.follow_rgba(picker.rgba())
-      :release(pointer) => picker.pointer_up(pointer)
-      :accept => picker.accept()
-    }
+  spec typed = picker
+  for event in events {
+    invariant picker.has_color_of(typed) and picker.has_opacity == typed.has_opacity
+
+    if event.is_visit(picker) { _ = play(edit picker, event) }
   }
 }
 
 // Half-typed text lasts until its own field is left or changed, or a press lands on a control.
 pub fn type_and_be_distracted(
   edit picker: Picker,
-  layout: Layout,
   field: Field,
   text: Str,
-  distractions: [Distraction],
+  events: [Event],
 ) -> Bool {
   proved require picker.listens_to(field)
 
@@ -71,20 +66,13 @@ pub fn type_and_be_distracted(
   if text == picker.text(field) { return true }
   picker.type_text(field, text)
   color = picker.rgba()
-  spec typed = picker
-  for distraction in distractions {
-    invariant identical(picker, typed)
-
-    if distraction is :leave(target) | :text(target, _) and target == field { return true }
-    if distract(edit picker, layout, distraction) { return true }
-  }
-
+  if not distract_from(edit picker, field, events) { return true }
   picker.text(field) == text and picker.rgba() == color
 }
 
 // However typing and keys are mixed in one field, the color works from the one before the edit.
 // Escape undoes all of it.
-pub fn edit_and_cancel(edit picker: Picker, field: Field, strokes: [Stroke]) -> Bool {
+pub fn edit_and_cancel(edit picker: Picker, field: Field, events: [Event]) -> Bool {
   proved require picker.listens_to(field)
 
   claim result
@@ -92,14 +80,14 @@ pub fn edit_and_cancel(edit picker: Picker, field: Field, strokes: [Stroke]) -> 
   picker.leave(field)
   first = copy picker
   var has_begun = false
-  for stroke in strokes {
+  for event in events {
     invariant if has_begun {
       picker.is_editing_from(first, field) and picker.cancels_to(first)
     } else {
       identical(picker, first)
     }
 
-    if strike(edit picker, field, stroke) { has_begun = true }
+    if event.edits(field) and play(edit picker, event) { has_begun = true }
     if picker.text_status(field) != :valid and look(picker) != look(first) { return false }
 
     is_rgb = field is not :number(channel) or channel.is_rgb
@@ -114,7 +102,7 @@ pub fn edit_and_cancel(edit picker: Picker, field: Field, strokes: [Stroke]) -> 
 pub fn edit_and_type(
   edit picker: Picker,
   field: Field,
-  earlier: [Stroke],
+  earlier: [Event],
   text: Str,
 ) -> ProofOnly<Bool> {
   proved require picker.listens_to(field)
@@ -127,10 +115,10 @@ pub fn edit_and_type(
 
   var direct = copy picker
   direct.type_text(field, text)
-  for stroke in earlier {
+  for event in earlier {
     invariant identical(picker, first) or picker.is_editing_from(first, field)
 
-    _ = strike(edit picker, field, stroke)
+    if event.edits(field) { _ = play(edit picker, event) }
   }
 
   spec is_ignored = picker.keyed() is not none and text == picker.text(field)
