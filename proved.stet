@@ -3,7 +3,9 @@
 
 part laws/events, laws/comparing, laws/drags, laws/keys, laws/typing, laws/echoes
 
-import ./colorpicker { Channel, Field, Layout, Picker, Point, Rgb, Rgba, SliderKey, Square }
+import ./colorpicker {
+  Channel, Control, Field, Layout, Picker, Point, Rgb, Rgba, SliderKey, Square,
+}
 import ./controls { is_ordinary, rests_nearest }
 import ./fields
 import ./geometry { distance }

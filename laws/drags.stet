@@ -1,15 +1,20 @@
 // Laws about drags.
 part of proved
 
-// However a drag wanders, it stays with its control, and is as it began once the pointer is back.
-pub fn drag_and_return(edit picker: Picker, layout: Layout, start: Touch, path: [Touch]) -> Bool {
+// However a drag wanders, it has the color that its press gave once the pointer is back.
+pub fn drag_and_return(
+  edit picker: Picker,
+  layout: Layout,
+  start: Touch,
+  path: [Touch],
+) -> ProofOnly<Bool> {
   claim result
 
-  if not picker.pointer_down(layout, start.point, snap: start.snap) { return true }
-  before = (picker.color(), picker.reading(:hue), picker.reading(:saturation))
+  if not picker.pointer_down(layout, start.point, snap: start.snap) { return proof_only(true) }
+  spec pressed = picker
   wander(edit picker, path)
   picker.pointer_move(start.point, snap: start.snap)
-  before == (picker.color(), picker.reading(:hue), picker.reading(:saturation))
+  proof_only(picker.has_color_of(pressed))
 }
 
 // No drag that begins in the shade area turns the hue, even if it crosses the ring.
@@ -77,11 +82,11 @@ pub fn snap_and_stop(
 pub fn drag_one_control(edit picker: Picker, layout: Layout, start: Touch, path: [Touch]) -> Bool {
   claim result
 
-  before = look(picker)
+  first = copy picker
   if not picker.pointer_down(layout, start.point, snap: start.snap) { return true }
   is_opacity = picker.dragged() is some(:slider(slider)) and slider.channel == :opacity
   wander(edit picker, path)
-  look(picker).keeps_apart(before, is_opacity)
+  keeps_opacity_apart(first, picker, is_opacity)
 }
 
 // Only its own finger moves or ends a drag.

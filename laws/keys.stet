@@ -1,4 +1,4 @@
-// Laws about slider keys. Those about keys that are mixed with typing are in typing.stet.
+// Laws about slider keys. A run of them is an edit, so the laws in typing.stet cover it too.
 part of proved
 
 // An opacity key changes nothing else, and no other key changes the opacity, whatever was under
@@ -6,13 +6,13 @@ part of proved
 pub fn press_one_key(edit picker: Picker, channel: Channel, key: SliderKey) -> Bool {
   claim result
 
-  before = look(picker)
+  first = copy picker
   picker.press(channel, key)
-  look(picker).keeps_apart(before, channel == :opacity)
+  keeps_opacity_apart(first, picker, channel == :opacity)
 }
 
 // A key is undone by its opposite, unless it reached the end of its slider.
-pub fn step_and_return(edit picker: Picker, channel: Channel, key: SliderKey) -> Bool {
+pub fn step_and_return(edit picker: Picker, channel: Channel, key: SliderKey) -> ProofOnly<Bool> {
   claim result
 
   opposite: SliderKey = match key {
@@ -20,19 +20,20 @@ pub fn step_and_return(edit picker: Picker, channel: Channel, key: SliderKey) ->
     :decrease => :increase
     :page_up => :page_down
     :page_down => :page_up
-    :home | :end => return true
+    :home | :end => return proof_only(true)
   }
 
-  before = look(picker)
+  spec first = picker
   picker.press(channel, key)
-  if picker.reading(channel) == 0 or picker.reading(channel) == channel.maximum { return true }
+  if not (0 < picker.reading(channel) < channel.maximum) { return proof_only(true) }
   picker.press(channel, opposite)
 
   // The channel is back at its level, and a run of keys has just one color for each level.
-  prove picker.reading(channel) == (old picker).reading(channel)
-  prove if channel.is_rgb { picker.rgba() == before.color }
-  prove if channel.is_rgb { look(picker) == before }
-  look(picker) == before
+  prove picker.reading(channel) == first.reading(channel)
+  prove if not channel.is_rgb { picker.has_color_of(first) }
+  prove if channel.is_rgb { picker.rgba() == first.rgba() }
+  prove if channel.is_rgb { picker.has_color_of(first) }
+  proof_only(picker.has_color_of(first))
 }
 
 // Escape undoes all of the keys that steer the shade area, however they switch between its two
@@ -57,34 +58,6 @@ pub fn steer_and_cancel(edit picker: Picker, keys: [(Channel, SliderKey)]) -> Pr
 
   is_undone = picker.cancel()
   proof_only(is_undone and picker.has_color_of(first))
-}
-
-// Whichever colors a run of keys on red, green or blue passes, a gray has the hue that the run
-// began with. On any channel, Escape undoes the whole run. Keys that are ignored begin none.
-pub fn press_and_cancel(edit picker: Picker, channel: Channel, keys: [SliderKey]) -> Bool {
-  proved require picker.has_opacity or channel != :opacity
-
-  claim result
-
-  if keys.is_empty() { return true }
-  picker.leave(:number(channel))
-
-  // Escape would undo the keys of the shade area's other channel too.
-  if channel == :saturation { picker.leave(:number(:value)) }
-  if channel == :value { picker.leave(:number(:saturation)) }
-  first = copy picker
-  for at, key in keys {
-    invariant if at == 0 {
-      identical(picker, first)
-    } else {
-      picker.is_editing_from(first, :number(channel)) and picker.cancels_to(first)
-    }
-
-    picker.press(channel, key)
-  }
-
-  if channel.is_rgb and not look(picker).remembers(look(first)) { return false }
-  picker.cancel() and look(picker) == look(first)
 }
 
 // A run of keys lasts until its channel's field is left or changed, or a press lands on a control.

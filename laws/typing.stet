@@ -6,9 +6,9 @@ part of proved
 pub fn type_one_number(edit picker: Picker, channel: Channel, text: Str) -> Bool {
   claim result
 
-  before = look(picker)
+  first = copy picker
   picker.type_text(:number(channel), text)
-  look(picker).keeps_apart(before, channel == :opacity)
+  keeps_opacity_apart(first, picker, channel == :opacity)
 }
 
 // A color that's typed a character at a time is reported exactly. If it's a gray, it has the hue
@@ -34,7 +34,7 @@ pub fn type_slowly(edit picker: Picker, text: Str, color: Rgba) -> Bool {
   // The last character completes a color, which `type_text` reports exactly.
   prove if is_color { fields.stands_for(text, color, picker.has_opacity) }
   picker.type_text(:hex, text)
-  look(picker).remembers(look(first))
+  remembers_through_gray(first, picker)
 }
 
 // A typed color is reported exactly, and stays so whichever controls are visited next.
@@ -58,26 +58,29 @@ pub fn type_and_be_distracted(
   field: Field,
   text: Str,
   events: [Event],
-) -> Bool {
+) -> ProofOnly<Bool> {
   proved require picker.listens_to(field)
 
   claim result
 
-  if text == picker.text(field) { return true }
+  if text == picker.text(field) { return proof_only(true) }
   picker.type_text(field, text)
-  color = picker.rgba()
-  if not distract_from(edit picker, field, events) { return true }
-  picker.text(field) == text and picker.rgba() == color
+  spec typed = picker
+  if not distract_from(edit picker, field, events) { return proof_only(true) }
+  is_shown = picker.text(field) == text
+  proof_only(is_shown and picker.has_color_of(typed))
 }
 
-// However typing and keys are mixed in one field, the color works from the one before the edit.
-// Escape undoes all of it.
-pub fn edit_and_cancel(edit picker: Picker, field: Field, events: [Event]) -> Bool {
-  proved require picker.listens_to(field)
-
+// However typing and keys are mixed in one field, the color works from the one before the edit,
+// and Escape undoes all of it. That holds even if the first key takes over from another control.
+pub fn edit_and_cancel(edit picker: Picker, field: Field, events: [Event]) -> ProofOnly<Bool> {
   claim result
 
+  // This ends any edit that the new one would go on with.
   picker.leave(field)
+  if field == :number(:saturation) { picker.leave(:number(:value)) }
+  if field == :number(:value) { picker.leave(:number(:saturation)) }
+
   first = copy picker
   var has_begun = false
   for event in events {
@@ -88,13 +91,13 @@ pub fn edit_and_cancel(edit picker: Picker, field: Field, events: [Event]) -> Bo
     }
 
     if event.edits(field) and play(edit picker, event) { has_begun = true }
-    if picker.text_status(field) != :valid and look(picker) != look(first) { return false }
-
-    is_rgb = field is not :number(channel) or channel.is_rgb
-    if is_rgb and not look(picker).remembers(look(first)) { return false }
   }
 
-  not has_begun or (picker.cancel() and look(picker) == look(first))
+  is_rgb = field is not :number(channel) or channel.is_rgb
+  remembers = not is_rgb or remembers_through_gray(first, picker)
+  spec ignores_bad_text = picker.text_status(field) == :valid or picker.has_color_of(first)
+  is_undone = not has_begun or picker.cancel()
+  proof_only(remembers and ignores_bad_text and is_undone and picker.has_color_of(first))
 }
 
 // Whatever came earlier in an edit, text gives the color that it would have given at once. A number
