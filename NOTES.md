@@ -47,6 +47,7 @@ The pointer:
 - The triangle's black corner keeps the saturation that the drag began with, fraction included, and
   so does all of the triangle that snaps to a value of 0. The ring's exact center keeps the hue that
   the drag began with, or snaps to the step nearest to it.
+- A held marker keeps its offset from the pointer, and snaps from there.
 - Snapping goes by where the pointer is, and not by the reading, so 44.999 snaps to 40. A point
   within a billionth of a step of a half counts as that half, since floats can't hold most halves.
 
@@ -55,11 +56,23 @@ Ending a drag or an edit:
   key that's ignored, or a swatch that's refused, ends neither.
 - A press ends an edit only if it hits a control. It ends a drag only if it's by the same finger,
   and then wherever it is, since that finger's release was lost.
+- A saturation key straight after a value key, or the other way around, goes on with the same edit
+  for Escape alone. The field in use is the latest key's, and its text works from the color before
+  that channel took over. Typing between the two keys, or leaving the first one's channel, keeps
+  them apart, and an ignored event doesn't.
 
-Pasted CSS:
-- A number may have leading zeros, and an opacity any number of places. A point needs a digit after
-  it, and a slash needs no spaces. Tabs and line breaks count as spaces.
-- It's opaque if its opacity rounds to 255, so a picker without opacity takes `0.999`.
+Text:
+- Five digits are incomplete, and so are seven in a picker with opacity.
+- In CSS, `rgb(…)` and `rgba(…)` mean the same, in either case of letter. They hold three whole
+  numbers to 255 and perhaps an opacity, as in `rgba(255, 136, 0, 0.3)` or `rgb(255 136 0 / 30%)`.
+  The opacity is a decimal to 1 or a percentage to 100, and without it the color is opaque.
+- A number in CSS may have leading zeros, and an opacity any number of places. A point needs a digit
+  after it, and a slash needs no spaces. Tabs and line breaks count as spaces.
+- Valid CSS counts as the six or eight digits that it stands for. Its opacity becomes the nearest
+  byte, with halves going up, so a picker without opacity takes `0.999`.
+- CSS is incomplete from its `r` until its closing bracket, if the name and the opening bracket are
+  right so far. Anything else is invalid, including signs, exponents, numbers out of range, and a
+  see-through color in a picker without opacity.
 
 Drawing:
 - A field that isn't being typed in shows a whole number, or the color's digits in lowercase.
