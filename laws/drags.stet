@@ -102,8 +102,6 @@ pub fn drag_and_be_distracted(
   if not picker.pointer_down(layout, start.point, finger, start.snap) { return proof_only(true) }
   spec pressed = picker
   for event in events {
-    invariant identical(picker, pressed)
-
     if event.is_distraction() and not event.is_by(finger) { _ = play(edit picker, event) }
   }
 

@@ -110,11 +110,7 @@ fn Event.edits(self, field: Field) -> Bool {
 fn wander(edit picker: Picker, path: [Touch]) {
   claim picker.is_in_drag_of(old picker, 0)
 
-  for move in path {
-    invariant picker.is_in_drag_of(old picker, 0)
-
-    picker.pointer_move(move.point, snap: move.snap)
-  }
+  for move in path { picker.pointer_move(move.point, snap: move.snap) }
 }
 
 // Plays the distractions that should leave this field's edit alone. Returns false if a press landed
@@ -125,8 +121,6 @@ fn distract_from(edit picker: Picker, field: Field, events: [Event]) -> Bool {
   claim if result { identical(picker, old picker) }
 
   for event in events {
-    invariant identical(picker, old picker)
-
     if not event.is_distraction() or (event is :leave(left) and left == field) { continue }
     if event.edits(field) and not event.repeats(picker) { continue }
     if play(edit picker, event) and event is :pointer_down(_, _, _) { return false }

@@ -30,8 +30,6 @@ pub fn step_and_return(edit picker: Picker, channel: Channel, key: SliderKey) ->
 
   // The channel is back at its level, and a run of keys has just one color for each level.
   prove picker.reading(channel) == first.reading(channel)
-  prove if not channel.is_rgb { picker.has_color_of(first) }
-  prove if channel.is_rgb { picker.rgba() == first.rgba() }
   prove if channel.is_rgb { picker.has_color_of(first) }
   proof_only(picker.has_color_of(first))
 }

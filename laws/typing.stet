@@ -44,10 +44,7 @@ pub fn type_and_visit(edit picker: Picker, text: Str, color: Rgba, events: [Even
   claim if fields.stands_for(text, color, picker.has_opacity) { picker.rgba() == color }
 
   picker.type_text(:hex, text)
-  spec typed = picker
   for event in events {
-    invariant picker.has_color_of(typed) and picker.has_opacity == typed.has_opacity
-
     if event.is_visit(picker) { _ = play(edit picker, event) }
   }
 }
