@@ -8,6 +8,9 @@ pub fn type_one_number(edit picker: Picker, channel: Channel, text: Str) -> Bool
 
   first = copy picker
   picker.type_text(:number(channel), text)
+
+  // The opacity's field has no say in the other bytes, even in the middle of an edit.
+  prove if channel == :opacity { picker.color() == first.color() }
   keeps_opacity_apart(first, picker, channel == :opacity)
 }
 
